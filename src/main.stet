@@ -1,6 +1,7 @@
 // Shares of the Crumb: reads the player's lines, and prints the game's.
 import cli
 import random
+import ./road
 import ./view
 import ./village { Village }
 
@@ -16,6 +17,8 @@ fn main() -> u8 {
   seed = options.seed else u64(Random.below(1_000_000))
   var rng = random.new(seed)
   Console.print("SHARES OF THE CRUMB (seed {seed})")
-  Console.print(view.strengths(Village.deal(edit rng)))
+  village = Village.deal(edit rng)
+  Console.print(view.strengths(village))
+  Console.print(view.road_ahead(road.lay_out(village, edit rng)))
   0
 }

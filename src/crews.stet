@@ -1,0 +1,48 @@
+// Hauling crews, and whether one can cross a stretch of road.
+import arrays
+import ./village { Household, Skill, Village, household_count }
+
+pub data Crew { seats: [Bool; household_count] }
+
+// A crew needs `least` of each skill between them, and may have at most `room` households.
+pub data Needs { least: [Int; 3], room: Int = household_count }
+
+pub const all_crews: List<Crew> = List.filled_by(1 << household_count, bits => Crew {
+  seats: arrays.filled_by(seat => ((bits >> seat) & 1) == 1),
+})
+
+pub fn Crew.of(members: [Household]) -> Crew {
+  var seats = [false; household_count]
+  for member in members { seats[Int(member)] = true }
+  Crew { seats }
+}
+
+pub fn Crew.has(self, household: Household) -> Bool { @seats[Int(household)] }
+
+pub fn Crew.members(self) -> List<Household> { Household.all.filter(household => @has(household)) }
+
+pub fn Crew.size(self) -> Int { Household.all.count(household => @has(household)) }
+
+pub fn Crew.strength(self, village: Village, skill: Skill) -> Int {
+  Household.all.sum(household => if @has(household) {
+    village.strength(household, skill)
+  } else {
+    0
+  })
+}
+
+// The spec's words, spelled out over the raw tables so as to share nothing with the code.
+pub spec fn is_fit(crew: Crew, village: Village, needs: Needs) -> Bool {
+  seats = range_list(0, household_count)
+  seats.count(seat => crew.seats[seat]) <= needs.room and every skill in 0..3 {
+    seats.sum(seat => if crew.seats[seat] { village.strengths[seat][skill] } else { 0 })
+      >= needs.least[skill]
+  }
+}
+
+pub fn Crew.meets(self, village: Village, needs: Needs) -> Bool {
+  claim result == is_fit(self, village, needs)
+
+  @size() <= needs.room
+    and Skill.all.all(skill => @strength(village, skill) >= needs.least[Int(skill)])
+}
