@@ -19,6 +19,12 @@ pub fn Crew.of(members: [Household]) -> Crew {
 
 pub fn Crew.has(self, household: Household) -> Bool { @seats[Int(household)] }
 
+pub fn Crew.without(self, household: Household) -> Crew {
+  var seats = @seats
+  seats[Int(household)] = false
+  Crew { seats }
+}
+
 pub fn Crew.members(self) -> List<Household> { Household.all.filter(household => @has(household)) }
 
 pub fn Crew.size(self) -> Int { Household.all.count(household => @has(household)) }

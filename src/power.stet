@@ -1,0 +1,65 @@
+// How often each household is indispensable on a stretch, and the price that it asks as a result.
+// This is the Banzhaf index of voting theory.
+import arrays
+import ./crews { Crew, Needs, all_crews }
+import ./road { Morsels }
+import ./village { Household, Village, household_count }
+
+type CrewCount = Int where 0 <= it <= 64
+
+// Somebody is indispensable wherever some crew can cross and an empty one can't.
+pub data Power { counts: [CrewCount; household_count] } where counts.sum() > 0
+
+fn is_indispensable(household: Household, crew: Crew, village: Village, needs: Needs) -> Bool {
+  crew.meets(village, needs) and not crew.without(household).meets(village, needs)
+}
+
+pub fn Power.count(village: Village, needs: Needs) -> Power {
+  Power {
+    counts: arrays.filled_by(seat => {
+      all_crews.count(crew => is_indispensable(Household.all[seat], crew, village, needs))
+    }),
+  }
+}
+
+pub fn Power.of(self, household: Household) -> Int { @counts[Int(household)] }
+
+pub fn Power.asking_price(self, household: Household, reward: Morsels) -> Morsels {
+  // The price is the household's part of all the counts, rounded down to a whole morsel.
+  claim result * @counts.sum() <= reward * @counts[Int(household)] < (result + 1) * @counts.sum()
+
+  reward * @of(household) / @counts.sum()
+}
+
+// No crew is ever too dear to hire, since even the whole village isn't.
+pub proof fn every_price_can_be_paid(power: Power, reward: Morsels) {
+  claim Household.all.sum(household => power.asking_price(household, reward)) <= reward
+
+  total = power.counts.sum()
+  prove total
+    == power.counts[0]
+      + power.counts[1]
+      + power.counts[2]
+      + power.counts[3]
+      + power.counts[4]
+      + power.counts[5]
+  asked = power.asking_price(:you, reward)
+    + power.asking_price(:acorn, reward)
+    + power.asking_price(:bramble, reward)
+    + power.asking_price(:clover, reward)
+    + power.asking_price(:dewdrop, reward)
+    + power.asking_price(:ember, reward)
+  prove asked * total <= reward * total
+  prove asked <= reward
+}
+
+pub proof fn being_needed_more_never_pays_less(
+  power: Power,
+  first: Household,
+  second: Household,
+  reward: Morsels,
+) {
+  claim if power.of(first) >= power.of(second) {
+    power.asking_price(first, reward) >= power.asking_price(second, reward)
+  }
+}

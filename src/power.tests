@@ -1,0 +1,46 @@
+import random
+import ./road
+import ./samples { sample_village }
+
+test "when all are needed, each is indispensable once and asks for a sixth" {
+  power = Power.count(sample_village, Needs { least: [24, 0, 0] })
+  expect power.counts == [1, 1, 1, 1, 1, 1]
+  expect power.asking_price(:acorn, 60) == 10
+  expect power.asking_price(:acorn, 59) == 9
+}
+
+test "a household that's never indispensable asks for nothing" {
+  // Only Acorn's wading of 1 can be spared, so there are two crews.
+  power = Power.count(sample_village, Needs { least: [23, 0, 0] })
+  expect power.counts == [2, 0, 2, 2, 2, 2]
+  expect power.asking_price(:acorn, 60) == 0
+  expect power.asking_price(:you, 60) == 12
+}
+
+test "crews that don't fit on the bridge aren't counted" {
+  // The crews are Clover with any two of the four households whose balance is 4.
+  power = Power.count(sample_village, Needs { least: [0, 0, 15], room: 3 })
+  expect power.counts == [3, 3, 3, 6, 0, 3]
+  expect power.asking_price(:clover, 120) == 40
+}
+
+// The model lists crews as lists of seats, and calls none of the game's rules.
+fn model_counts(village: Village, needs: Needs) -> List<Int> {
+  var groups: List<List<Int>> = [[]]
+  for seat in 0..6 { groups += groups.map(group => group + [seat]) }
+  able = groups.filter(
+    group => group.size <= needs.room and [0, 1, 2].all(skill => {
+      group.sum(seat => village.strengths[seat][skill]) >= needs.least[skill]
+    })
+  )
+
+  List.filled_by(6, seat => able.count(group => not able.has(group.filter(other => other != seat))))
+}
+
+test "the counts match a plain model on every stretch" (village: Village, seed: u64) {
+  var rng = random.new(seed)
+  for stretch in road.lay_out(village, edit rng) {
+    expect Power.count(village, stretch.needs).counts[..]
+      == model_counts(village, stretch.needs)[..]
+  }
+}
