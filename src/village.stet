@@ -13,6 +13,8 @@ pub table Household | title: Str {
   ember             | "Ember"
 }
 
+pub fn Household.next(self) -> Household { Household.all[(Int(self) + 1) % household_count] }
+
 pub type Skill = wading | pulling | balance
 
 const greatest_strength = 7

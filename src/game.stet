@@ -1,0 +1,168 @@
+// The state of a journey. Putting an offer to its crew is the only thing that changes it.
+import random
+import ./crews { Crew }
+import ./offers { Offer, Terms }
+import ./power { Power }
+import ./road { Morsels, Stretch }
+import ./tempers { temper_of }
+import ./village { Household, Village, household_count }
+
+pub type Outcome = hauled | refused(Refusal)
+pub data Refusal { refusers: Crew, pecked: Morsels }
+
+// One offer in the log, and what came of it.
+pub data Entry { stretch: Stretch, speaker: Household, offer: Offer, outcome: Outcome }
+
+pub type Game {
+  pub readonly village: Village,
+  pub readonly road: List<Stretch>,
+  pub readonly crossed: Size = 0,
+  pub readonly reward: Morsels,  // This is what the birds have left of this stretch's reward.
+  pub readonly speaker: Household,
+  pub readonly portions: [Int; household_count] = [0; household_count],
+  pub readonly pecked: Int = 0,
+  pub readonly log: List<Entry> = [],
+  rng: random.Rng,
+}
+  claim @crossed <= @road.size
+  claim if @crossed == @road.size { @reward == 0 }
+  // No morsel appears or vanishes.
+  claim @portions.sum() + @pecked + @reward
+    == @road[..min(@crossed + 1, @road.size)].sum(stretch => stretch.place.reward)
+
+pub fn Game.start(
+  village: Village,
+  take stretches: List<Stretch>,
+  speaker: Household,
+  take rng: random.Rng,
+) -> Game {
+  require not stretches.is_empty()
+
+  Game { village, reward: stretches[0].place.reward, road: stretches, speaker, rng }
+}
+
+pub fn Game.new(seed: u64) -> Game {
+  var rng = random.new(seed)
+  village = Village.deal(edit rng)
+  stretches = road.lay_out(village, edit rng)
+  speaker = Household.all[rng.below(household_count)]
+  Game.start(village, stretches, speaker, rng)
+}
+
+pub fn Game.is_home(self) -> Bool { @crossed == @road.size }
+
+// The journey ends at the pantry, or where the birds have eaten a whole reward.
+pub fn Game.is_over(self) -> Bool { @is_home() or @reward == 0 }
+
+pub fn Game.stretch(self) -> Stretch {
+  require not @is_home()
+
+  @road[@crossed]
+}
+
+pub fn Game.terms(self) -> Terms {
+  Terms { village: @village, needs: @stretch().needs, reward: @reward, speaker: @speaker }
+}
+
+pub fn Game.portion(self, household: Household) -> Int { @portions[Int(household)] }
+
+pub fn asking_price(terms: Terms, household: Household) -> Morsels {
+  Power.count(terms.village, terms.needs).asking_price(household, terms.reward)
+}
+
+// Asks each of the crew but the speaker, and returns those who refuse.
+fn poll(offer: Offer, terms: Terms, you_agree: Bool, edit rng: random.Rng) -> Crew {
+  claim every household: Household {
+    result.has(household) == false or may_refuse(household, offer, terms, you_agree)
+  }
+
+  claim if offer.crew.has(:you) and terms.speaker != :you and not you_agree { result.has(:you) }
+
+  var refusers = Crew { seats: [false; household_count] }
+  for household in Household.all {
+    if not offer.crew.has(household) or household == terms.speaker { continue }
+    price = asking_price(terms, household)
+    agrees = if household == :you {
+      you_agree
+    } else {
+      temper_of(household).accepts(offer.share(household), price, edit rng)
+    }
+
+    refusers.seats[Int(household)] = not agrees
+  }
+
+  refusers
+}
+
+spec fn may_refuse(household: Household, offer: Offer, terms: Terms, you_agree: Bool) -> Bool {
+  offer.crew.has(household)
+    and household != terms.speaker
+    and if household == :you {
+      not you_agree
+    } else {
+      offer.share(household) < asking_price(terms, household)
+    }
+}
+
+// Puts the speaker's offer to its crew, and passes the word to the next household. `you_agree` is
+// the player's answer, which only counts if the player is asked.
+pub fn Game.put(edit self, offer: Offer, you_agree: Bool) -> Outcome {
+  require not @is_over()
+  spec terms = (old self).terms()
+
+  // An unsound offer is never put, and costs nothing.
+  claim fails == not offers.is_sound(offer, terms)
+  claim if fails { identical(self, old self) }
+
+  // A deal moves the crumb one stretch, and pays each household just what it was promised.
+  claim if succeeds and result is :hauled {
+    @crossed == old @crossed + 1 and @pecked == old @pecked and every seat in 0..household_count {
+      @portions[seat] == (old @portions)[seat] + offer.shares[seat]
+    }
+  }
+
+  // A refusal moves nothing, pays nobody and shrinks the reward.
+  claim if succeeds and result is :refused(_) {
+    @crossed == old @crossed and @portions == old @portions and @reward < old @reward
+  }
+
+  // Only the player, or a household that's offered less than its price, can stop a deal.
+  claim if succeeds and result is :refused(refusal) {
+    refusal.refusers.size() > 0 and every household: Household {
+      if refusal.refusers.has(household) { may_refuse(household, offer, terms, you_agree) }
+    }
+  }
+
+  // The player is never made to haul.
+  claim if succeeds and result is :hauled and offer.crew.has(:you) {
+    you_agree or terms.speaker == :you
+  }
+
+  if offer.flaw(@terms()) is some(flaw) { fail flaw }
+  stretch = @stretch()
+  refusers = poll(offer, @terms(), you_agree, edit @rng)
+  outcome: Outcome = if refusers.size() == 0 {
+    :hauled
+  } else {
+    :refused(Refusal { refusers, pecked: peck(@reward) })
+  }
+
+  match outcome {
+    :hauled => {
+      for seat in 0..household_count { @portions[seat] += offer.shares[seat] }
+      @crossed += 1
+      @reward = if @crossed < @road.size { @road[@crossed].place.reward } else { 0 }
+    }
+    :refused(refusal) => {
+      @reward -= refusal.pecked
+      @pecked += refusal.pecked
+    }
+  }
+
+  @log.push(Entry { stretch, speaker: @speaker, offer, outcome })
+  @speaker = @speaker.next()
+  outcome
+}
+
+// The birds take a fifth. It's rounded up, so that they never go without.
+pub fn peck(reward: Morsels) -> Morsels { reward.ceil_div(5) }

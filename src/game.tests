@@ -1,0 +1,47 @@
+import ./samples { offer_of, sample_game }
+
+test "the sample's prices" {
+  terms = sample_game(:you).terms()
+  expect Household.all.map(household => asking_price(terms, household)) == [23, 0, 9, 9, 9, 9]
+}
+
+test "a deal pays the crew and brings on the next stretch and speaker" {
+  var game = sample_game(:you)
+  expect game.put(offer_of([(:you, 39), (:bramble, 10), (:clover, 11)]), true) == :hauled
+  expect game.portions == [39, 0, 10, 11, 0, 0]
+  expect (game.crossed, game.reward, game.speaker) == (1, 120, :acorn)
+
+  expect game.put(offer_of([(:acorn, 30), (:you, 1), (:clover, 89)]), true) == :hauled
+  expect game.portions == [40, 30, 10, 100, 0, 0]
+  expect game.is_home() and game.is_over()
+}
+
+test "the birds peck once for a refused offer, however many refuse it" {
+  var game = sample_game(:you)
+  outcome = game.put(offer_of([(:you, 60), (:bramble, 0), (:ember, 0)]), true)
+  expect outcome == :refused(Refusal { refusers: Crew.of([:bramble, :ember]), pecked: 12 })
+  expect (game.crossed, game.reward, game.pecked, game.speaker) == (0, 48, 12, :acorn)
+  expect game.portions == [0; 6]
+}
+
+test "the player can only stop an offer that needs the player" {
+  var game = sample_game(:ember)
+  outcome = game.put(offer_of([(:ember, 10), (:you, 40), (:clover, 10)]), false)
+  expect outcome == :refused(Refusal { refusers: Crew.of([:you]), pecked: 12 })
+  expect game.speaker == :you
+
+  game = sample_game(:ember)
+  without_you = offer_of([(:ember, 30), (:bramble, 10), (:clover, 10), (:dewdrop, 10)])
+  expect game.put(without_you, false) == :hauled
+}
+
+test "an unsound offer is turned back" {
+  var game = sample_game(:you)
+  expect game.put(offer_of([(:you, 30), (:acorn, 30)]), true) fails :unfit_crew
+  expect game.put(offer_of([(:you, 40), (:bramble, 11), (:clover, 11)]), true) fails :wrong_total
+  expect game.log.is_empty() and game.reward == 60
+}
+
+test "the birds take a fifth, rounded up" {
+  expect [60, 48, 5, 1].map(reward => peck(reward)) == [12, 10, 1, 1]
+}
