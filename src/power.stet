@@ -10,7 +10,7 @@ type CrewCount = Int where 0 <= it <= 64
 // Somebody is indispensable wherever some crew can cross and an empty one can't.
 pub data Power { counts: [CrewCount; household_count] } where counts.sum() > 0
 
-fn is_indispensable(household: Household, crew: Crew, village: Village, needs: Needs) -> Bool {
+pub fn is_indispensable(household: Household, crew: Crew, village: Village, needs: Needs) -> Bool {
   crew.meets(village, needs) and not crew.without(household).meets(village, needs)
 }
 

@@ -1,0 +1,58 @@
+// How a speaker chooses a crew. A plan is only a suggestion, which `Game.put` checks like any
+// other.
+import arrays
+import ./crews { Crew, all_crews }
+import ./game { Game }
+import ./offers { Offer, Shares, Terms }
+import ./power { Power }
+import ./road { Morsels }
+import ./tempers { temper_of }
+import ./village { Household }
+
+pub fn asking_prices(terms: Terms) -> Shares {
+  counted = Power.count(terms.village, terms.needs)
+  arrays.filled_by(seat => counted.asking_price(Household.all[seat], terms.reward))
+}
+
+fn wages_offered(terms: Terms) -> Shares {
+  prices = asking_prices(terms)
+  temper = temper_of(terms.speaker)
+  arrays.filled_by(seat => temper.wage_for(temper_of(Household.all[seat]), prices[seat]))
+}
+
+// A lean crew can cross, and has no partner whom the speaker could do without.
+fn is_lean(crew: Crew, terms: Terms) -> Bool {
+  crew.has(terms.speaker)
+    and crew.meets(terms.village, terms.needs)
+    and crew.members().all(member => {
+      member == terms.speaker or power.is_indispensable(member, crew, terms.village, terms.needs)
+    })
+}
+
+// Pays each partner its wage and the speaker the rest, or returns none if the wages are too high.
+fn hire(crew: Crew, wages: Shares, terms: Terms) -> Offer? {
+  var shares: Shares = [0; 6]
+  for partner in crew.without(terms.speaker).members() {
+    shares[Int(partner)] = wages[Int(partner)]
+  }
+
+  shares[Int(terms.speaker)] = try Morsels.of(terms.reward - shares.sum())
+  Offer { crew, shares }
+}
+
+// Lists the lean crews at these wages, best for the speaker first. Where it would keep the same, it
+// would rather feed the poor than its rivals.
+pub fn choices(game: Game, wages: Shares) -> List<Offer> {
+  terms = game.terms()
+  all_crews
+    .filter(crew => is_lean(crew, terms))
+    .filter_map(crew => hire(crew, wages, terms))
+    .sorted_by(offer => {
+      (-offer.share(terms.speaker), offer.crew.members().sum(member => game.portion(member)))
+    })
+}
+
+pub fn computer_offer(game: Game) -> Offer {
+  choices(game, wages_offered(game.terms())).first()
+    else panic("every household has a crew on every stretch, and every price can be paid")
+}

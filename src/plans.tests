@@ -1,0 +1,36 @@
+import ./samples { offer_of, sample_game }
+
+test "a speaker hires the cheapest crew, and keeps the rest" {
+  // Three partners at 9 are cheaper than You at 23 and one other.
+  expect computer_offer(sample_game(:clover))
+    == offer_of([(:clover, 33), (:bramble, 9), (:dewdrop, 9), (:ember, 9)])
+}
+
+test "a grasping speaker offers less than the asking prices" {
+  expect computer_offer(sample_game(:bramble))
+    == offer_of([(:bramble, 42), (:clover, 5), (:dewdrop, 6), (:ember, 7)])
+}
+
+test "a speaker whom nobody needs still joins its own crew" {
+  expect computer_offer(sample_game(:acorn)).crew
+    == Crew.of([:acorn, :bramble, :clover, :dewdrop, :ember])
+}
+
+test "only lean crews are worth listing" {
+  game = sample_game(:you)
+  expect choices(game, asking_prices(game.terms())).map(offer => offer.crew.size())
+    == [3, 3, 3, 3, 3, 3]
+}
+
+test "a player who always agrees gets the crumb home" (seed: u64) {
+  var game = Game.new(seed)
+  while not game.is_over() { _ = game.put(computer_offer(game), true) }
+  expect game.is_home()
+  expect game.portions.sum() + game.pecked == 800
+}
+
+test "a player who always refuses can't make the game last forever" (seed: u64) {
+  var game = Game.new(seed)
+  while not game.is_over() { _ = game.put(computer_offer(game), false) }
+  expect game.log.size <= 9 * 18  // It takes 18 pecks to eat the largest reward.
+}
