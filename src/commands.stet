@@ -1,0 +1,62 @@
+// Reads what the player types.
+import ./road { Morsels }
+import ./village { Household }
+
+// A household that's named with no share is offered its asking price.
+pub data Hire { household: Household, share: Morsels? }
+
+pub type Page = help | prices | crews | village | road
+pub type Command = offer(List<Hire>) | yes | no | show(Page) | quit | nothing
+
+pub table Typo      | message: Str {
+  unknown_command   | "I don't know that command. Type help for the list."
+  unknown_household | "The households are Acorn, Bramble, Clover, Dewdrop and Ember, and you are me."
+  named_twice       | "Name each household only once."
+  stray_share       | "Put each share after its household's name, as in: offer acorn 12 clover 9"
+  bad_share         | "A share is a whole number of morsels, from 0 up to the reward."
+}
+
+// The start of a name will do, since no two begin with the same letter.
+fn parse_household(word: Str) -> Household {
+  if word == "me" { return :you }
+  Household.all.first_where(household => household.name.starts_with(word))
+    else fail Typo.unknown_household
+}
+
+fn parse_share(word: Str) -> Morsels {
+  number = word.to_int() else fail Typo.bad_share
+  Morsels.of(number) else fail Typo.bad_share
+}
+
+fn parse_hires(words: [Str]) -> List<Hire> {
+  var hires = List<Hire>()
+  for word in words {
+    if word[0].is_letter() {
+      household = parse_household(word)
+      if hires.any(hire => hire.household == household) { fail Typo.named_twice }
+      hires.push(Hire { household, share: none })
+    } else {
+      share = parse_share(word)
+      edit latest = hires.last() else fail Typo.stray_share
+      if latest.share is not none { fail Typo.stray_share }
+      latest.share = share
+    }
+  }
+
+  hires
+}
+
+pub fn parse(line: Str) -> Command {
+  plain = line.lower_ascii().replace(",", " ")
+  words = plain.words().list()
+  match words {
+    [] => :nothing
+    ["offer" | "o", ..] => :offer(parse_hires(words[1..]))
+    ["yes" | "y" | "accept"] => :yes
+    ["no" | "n" | "refuse"] => :no
+    ["quit" | "q"] => :quit
+    ["?"] => :show(:help)
+    [word] => :show(Page.from_name(word) else fail Typo.unknown_command)
+    else => fail Typo.unknown_command
+  }
+}

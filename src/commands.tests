@@ -1,0 +1,28 @@
+expect parse("  YES ") == :yes
+expect parse("refuse") == :no
+expect parse("") == :nothing
+expect parse("road") == :show(:road)
+expect parse("yes please") fails :unknown_command
+expect parse("haul") fails :unknown_command
+
+test "names may be short, and shares may be left out" {
+  expect parse("Offer a 12, Bram me 0") == :offer([
+    Hire { household: :acorn, share: 12 },
+    Hire { household: :bramble, share: none },
+    Hire { household: :you, share: 0 },
+  ])
+}
+
+test "shares are whole morsels" {
+  share = each("1.5", "-1", "1/2", "3x", "1001", "99999999999999999999", "½")
+  expect parse("offer acorn {share}") fails :bad_share
+}
+
+expect parse("offer zinnia 3") fails :unknown_household
+expect parse("offer acorn 3 a 4") fails :named_twice
+expect parse("offer 3 acorn") fails :stray_share
+expect parse("offer acorn 3 4") fails :stray_share
+
+test "no line makes the reader panic" (start: Bool, line: Text) {
+  _ = parse(if start { "offer {line}" } else { line }) catch _ { return }
+}
