@@ -1,9 +1,8 @@
 // Shares of the Crumb: reads the player's lines, and prints the game's.
 import cli
-import random
-import ./road
-import ./view
-import ./village { Village }
+import io
+import ./game { Game }
+import ./session { Session }
 
 // A bargaining game about hauling an enormous crumb.
 data Options {
@@ -12,13 +11,20 @@ data Options {
 
 Options is cli.Cli { seed as "--seed N" }
 
+fn play(seed: u64) {
+  Console.print("SHARES OF THE CRUMB (seed {seed})")
+  var session = Session.new(Game.new(seed))
+  var input = io.stdin()
+  loop {
+    Console.print(session.take_output())
+    if session.is_finished() { return }
+    if input.read_line() is some(line) { session.hear(line.utf8_lossy()) } else { session.quit() }
+  }
+}
+
 fn main() -> u8 {
   options = cli.read<Options>("crumb") catch e { return cli.report(e) }
   seed = options.seed else u64(Random.below(1_000_000))
-  var rng = random.new(seed)
-  Console.print("SHARES OF THE CRUMB (seed {seed})")
-  village = Village.deal(edit rng)
-  Console.print(view.strengths(village))
-  Console.print(view.road_ahead(road.lay_out(village, edit rng)))
+  play(seed) catch e { return io.report(1, "crumb: {e}") }
   0
 }

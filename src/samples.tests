@@ -26,6 +26,12 @@ pub fn sample_game(speaker: Household) -> Game {
   Game.start(sample_village, [mud, bridge], speaker, random.new(1))
 }
 
+// The road is one stretch that needs everybody, so each asks for 10 of the 60 morsels.
+pub fn all_hands_game(speaker: Household) -> Game {
+  mud = Stretch { place: :flats, needs: Needs { least: [24, 0, 0] } }
+  Game.start(sample_village, [mud], speaker, random.new(1))
+}
+
 pub fn offer_of(wages: [(Household, Int)]) -> Offer {
   var offer = Offer { crew: Crew.of(wages.map(wage => wage.0)), shares: [0; 6] }
   for (household, share) in wages { offer.shares[Int(household)] = share }

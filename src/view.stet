@@ -1,24 +1,33 @@
-// Turns the game into the lines that the player reads.
-import unicode
-import ./crews { Needs }
+// Turns the game into the lines that the player reads. No text here ends with a line break.
+import unicode { Align }
+import ./crews { Crew, Needs }
+import ./game { Entry, Game }
+import ./offers { Flaw, Offer, Terms }
+import ./power { Power }
 import ./road { Stretch }
+import ./tempers { temper_of }
 import ./village { Household, Skill, Village, household_count }
 
-// Lines up a table whose first column holds names and whose others hold numbers.
-fn columns(rows: [List<Text>]) -> Text {
-  alignments = List.filled_by(rows[0].size, at => if at == 0 { unicode.Align.left } else { :right })
-  unicode.format_table(rows, alignments).lines().map(line => "  {line}").join("\n")
+// Lines up a table of names, then numbers, and then perhaps a column of remarks.
+fn columns(rows: [List<Text>], number_columns: Size) -> Text {
+  alignments = [Align.left] + List.filled(number_columns, Align.right)
+  unicode.format_table(rows, alignments).lines().map(line => "  {line.trim_end()}").join("\n")
 }
 
-pub fn strengths(village: Village) -> Text {
-  var rows: List<List<Text>> = [["", "wading", "pulling", "balance"]]
-  for household in Household.all {
-    var row: List<Text> = [household.title]
-    for skill in Skill.all { row.push("{village.strength(household, skill)}") }
-    rows.push(row)
-  }
+fn morsels(count: Int) -> Text { count.with_noun("morsel", "morsels") }
 
-  columns(rows)
+fn names(households: [Household]) -> Text {
+  titles = households.map(household => if household == :you { "you" } else { household.title })
+  if titles.size <= 1 { return titles.join("") }
+  "{titles[..titles.size - 1].join(", ")} and {titles[titles.size - 1]}"
+}
+
+// Begins a sentence with these households, and a verb that agrees with them.
+fn subject(households: [Household], verb: Str) -> Text {
+  if households == [:you] { return "You {verb}" }
+  if households is [only] { return "{only.title} {verb}s" }
+  others_first = households.sorted_by(household => household == :you)
+  "{names(others_first)} {verb}"
 }
 
 fn needed_skills(needs: Needs) -> List<Skill> {
@@ -34,12 +43,123 @@ fn needs_text(needs: Needs) -> Text {
   }
 }
 
+fn crew_strength(crew: Crew, village: Village, needs: Needs) -> Text {
+  needed_skills(needs).map(skill => "{skill.name} {crew.strength(village, skill)}").join(" and ")
+}
+
+pub fn strengths(village: Village) -> Text {
+  var rows: List<List<Text>> = [["", "wading", "pulling", "balance"]]
+  for household in Household.all {
+    var row: List<Text> = [household.title]
+    for skill in Skill.all { row.push("{village.strength(household, skill)}") }
+    rows.push(row)
+  }
+
+  columns(rows, 3)
+}
+
 pub fn road_ahead(stretches: [Stretch]) -> Text {
-  lines = stretches.map(stretch => {
-    title = stretch.place.title.pad_end(16)
-    reward = "{stretch.place.reward}".pad_start(3)
-    "  {title}  {reward} morsels  needs {needs_text(stretch.needs)}"
+  rows = stretches.map(stretch => {
+    row: List<Text> = [
+      stretch.place.title,
+      morsels(stretch.place.reward),
+      needs_text(stretch.needs),
+    ]
+    row
   })
 
-  lines.join("\n")
+  columns(rows, 1)
+}
+
+pub fn arrival(game: Game) -> Text {
+  place = game.stretch().place
+  trail = "{"=".repeat(game.crossed * 3)}(@){".".repeat((game.road.size - game.crossed) * 3)}/\\"
+  "{trail}  {game.crossed + 1} of {game.road.size}: {place.title}\n{place.scene}"
+}
+
+pub fn prices(game: Game) -> Text {
+  terms = game.terms()
+  counted = Power.count(terms.village, terms.needs)
+  skills = needed_skills(terms.needs)
+  var heading: List<Text> = [""]
+  for skill in skills { heading.push(skill.name) }
+  heading.extend(["vital", "asks", "has"])
+
+  var rows: List<List<Text>> = [heading]
+  for household in Household.all {
+    var row: List<Text> = [household.title]
+    for skill in skills { row.push("{terms.village.strength(household, skill)}") }
+    row.push("{counted.of(household)}x")
+    row.push("{counted.asking_price(household, terms.reward)}")
+    row.push("{game.portion(household)}")
+    row.push(temper_of(household).description)
+    rows.push(row)
+  }
+
+  "Reward: {morsels(terms.reward)}. Needs {needs_text(terms.needs)}.\n{columns(rows, skills.size + 3)}"
+}
+
+// Lists the crew with their shares, the speaker first.
+fn division(offer: Offer, speaker: Household) -> Text {
+  members = offer.crew.members().sorted_by(member => member != speaker)
+  members.map(member => "{member.title} {offer.share(member)}").join(", ")
+}
+
+pub fn proposal(offer: Offer, terms: Terms) -> Text {
+  strength = crew_strength(offer.crew, terms.village, terms.needs)
+  "{subject([terms.speaker], "offer")}: {division(offer, terms.speaker)} ({strength})."
+}
+
+pub fn flaw(problem: Flaw, offer: Offer, terms: Terms) -> Text {
+  match problem {
+    :speaker_stays_home => "Whoever makes the offer has to haul."
+    :pays_outsider => "Only the crew can have shares."
+    :wrong_total => {
+      "Those shares add up to {offer.shares.sum()}, and the reward is exactly {terms.reward}."
+    }
+    :unfit_crew => {
+      brought = crew_strength(offer.crew, terms.village, terms.needs)
+      crew = "Your crew of {offer.crew.size()} has {brought}"
+      "{crew}.\nThis stretch needs {needs_text(terms.needs)}."
+    }
+  }
+}
+
+const bird_visits: List<Text> = [
+  "A wren darts in",
+  "A sparrow drops from the hedge",
+  "Two finches land like thunder",
+  "A robin strolls up",
+  "A pigeon blots out the sun",
+]
+
+// Tells what came of the game's latest offer.
+pub fn outcome(game: Game) -> Text {
+  entry: Entry = game.log.last() else panic("an offer has been put")
+  match entry.outcome {
+    :hauled => {
+      yours = if entry.offer.crew.has(:you) {
+        "You earn {morsels(entry.offer.share(:you))}."
+      } else {
+        "You walk behind."
+      }
+
+      "Agreed! The crumb crosses {entry.stretch.place.title}. {yours}"
+    }
+    :refused(refusal) => {
+      birds = bird_visits[game.log.size % bird_visits.size]
+      damage = "{morsels(refusal.pecked)} gone, {game.reward} left"
+      "{subject(refusal.refusers.members(), "refuse")}. {birds}: {damage}."
+    }
+  }
+}
+
+pub fn ending(game: Game) -> Text {
+  if not game.is_home() {
+    return "The birds have eaten the whole reward, and nobody wins."
+  }
+
+  most = game.portions.max() else panic("there are six households")
+  winners = Household.all.filter(household => game.portion(household) == most)
+  "The crumb is home! {subject(winners, "win")} with {morsels(most)}."
 }

@@ -1,0 +1,137 @@
+// The conversation with the player: it takes a line and returns the reply, and uses no ports.
+import ./commands { Command, Hire, Page }
+import ./crews { Crew }
+import ./game { Game, asking_price }
+import ./offers { Offer, Terms }
+import ./plans
+import ./view
+
+// What the game is waiting for.
+type Turn = your_offer | your_answer(Offer) | finished
+
+pub type Session { game: Game, turn: Turn, unread: List<Text> }
+
+pub fn Session.new(take game: Game) -> Session {
+  var session = Session { game, turn: :finished, unread: [] }
+  session.announce_stretch()
+  session.advance()
+  session
+}
+
+pub fn Session.is_finished(self) -> Bool { @turn is :finished }
+
+// Returns all that has been said since the last call, and then the prompt.
+pub fn Session.take_output(edit self) -> Text {
+  if @prompt() is some(prompt) { @say(prompt) }
+  replace(edit @unread, []).join("\n")
+}
+
+fn Session.say(edit self, text: Str) { @unread.push(text) }
+
+fn Session.prompt(self) -> Text? {
+  match @turn {
+    :your_offer => "> Your turn to divide {@game.reward}. Type offer NAME SHARE NAME SHARE ..."
+    :your_answer(offer) => {
+      price = asking_price(@game.terms(), :you)
+      "> Will you haul for {offer.share(:you)}? Your asking price is {price}. Type yes or no."
+    }
+    :finished => none
+  }
+}
+
+fn Session.announce_stretch(edit self) { @say("\n{view.arrival(@game)}\n{view.prices(@game)}\n") }
+
+// Lets the computer households bargain until the player has something to decide.
+fn Session.advance(edit self) {
+  while not @game.is_over() {
+    if @game.speaker == :you {
+      // The prices fall with the reward, so the table at the start of the stretch may be stale.
+      if @game.reward < @game.stretch().place.reward { @say("\n{view.prices(@game)}\n") }
+      @turn = :your_offer
+      return
+    }
+
+    offer = plans.computer_offer(@game)
+    @say(view.proposal(offer, @game.terms()))
+    if offer.crew.has(:you) {
+      @turn = :your_answer(offer)
+      return
+    }
+
+    @settle(offer, you_agree: false)
+  }
+
+  @say("\n{view.ending(@game)}")
+  @turn = :finished
+}
+
+fn Session.settle(edit self, offer: Offer, you_agree: Bool) {
+  outcome = @game.put(offer, you_agree) catch flaw { panic("an offer was unsound: {flaw}") }
+  @say(view.outcome(@game))
+  if outcome is :hauled and not @game.is_over() { @announce_stretch() }
+}
+
+// The player always hauls, and keeps what's left unless the line gives the player's share too.
+fn draft(hires: [Hire], terms: Terms) -> Offer {
+  var offer = Offer { crew: Crew.of([:you]), shares: [0; 6] }
+  for hire in hires {
+    offer.crew.seats[Int(hire.household)] = true
+    if hire.household != :you {
+      offer.shares[Int(hire.household)] = hire.share else asking_price(terms, hire.household)
+    }
+  }
+
+  // If the partners take more than there is, nothing is left, and the total shows as too large.
+  left = max(terms.reward - offer.shares.sum(), 0)
+  offer.shares[Int(terms.speaker)] =
+    hires.first_where(hire => hire.household == :you)?.share else left
+  offer
+}
+
+fn Session.propose(edit self, hires: [Hire]) {
+  terms = @game.terms()
+  offer = draft(hires, terms)
+  if offer.flaw(terms) is some(flaw) {
+    @say(view.flaw(flaw, offer, terms))
+    return
+  }
+
+  @say(view.proposal(offer, terms))
+  @settle(offer, you_agree: true)
+  @advance()
+}
+
+fn Session.page(self, page: Page) -> Text {
+  match page {
+    :prices => view.prices(@game)
+    :village => view.strengths(@game.village)
+    :road => view.road_ahead(@game.road[@game.crossed..])
+  }
+}
+
+pub fn Session.quit(edit self) {
+  @say("You wander home, and leave the crumb on the road.")
+  @turn = :finished
+}
+
+pub fn Session.hear(edit self, line: Str) {
+  require not @is_finished()
+
+  command: Command = commands.parse(line) catch typo {
+    @say(typo.message)
+    return
+  }
+
+  match (command, @turn) {
+    (:show(page), _) => @say(@page(page))
+    (:quit, _) => @quit()
+    (:offer(hires), :your_offer) => @propose(hires)
+    (:yes | :no, :your_answer(offer)) => {
+      @settle(offer, you_agree: command == :yes)
+      @advance()
+    }
+    (:nothing, _) => {}
+    (:offer(_), _) => @say("It's {@game.speaker.title}'s turn to make the offer.")
+    (:yes | :no, _) => @say("Nobody has offered you anything.")
+  }
+}

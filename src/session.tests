@@ -1,0 +1,67 @@
+import ./samples { all_hands_game, sample_game }
+import ./village
+
+fn sample_session(speaker: village.Household) -> Session {
+  var session = Session.new(sample_game(speaker))
+  _ = session.take_output()
+  session
+}
+
+fn Session.reply_to(edit self, line: Str) -> Text {
+  @hear(line)
+  @take_output()
+}
+
+test "the player keeps what the partners don't get" {
+  var session = sample_session(:you)
+  reply =
+    session.reply_to(each("offer bramble 9 ember 9", "o b e", "offer me 42, b 9, e", "o me b e"))
+  expect reply.lines()[..2] == [
+    "You offer: You 42, Bramble 9, Ember 9 (wading 15).",
+    "Agreed! The crumb crosses Puddle Flats. You earn 42 morsels.",
+  ]
+  expect session.game.log[0].offer.shares == [42, 0, 9, 0, 0, 9]
+  expect session.game.portion(:you) == 42
+}
+
+test "a mistake is explained, and costs nothing" {
+  (line, explanation) = each(
+    ("offer b 40 e 21", "Those shares add up to 61, and the reward is exactly 60."),
+    ("offer me 41 b 9 e 9", "Those shares add up to 59, and the reward is exactly 60."),
+    ("offer bramble 30", "Your crew of 2 has wading 11.\nThis stretch needs wading 14."),
+    ("offer b 9.5 e 9.5", "A share is a whole number of morsels, from 0 up to the reward."),
+    ("yes", "Nobody has offered you anything."),
+  )
+  var session = sample_session(:you)
+  expect session.reply_to(line).starts_with("{explanation}\n> Your turn to divide 60.")
+  expect session.game.log.is_empty() and session.game.reward == 60
+}
+
+test "a greedy offer feeds the birds, and the next household speaks" {
+  var session = sample_session(:you)
+  lines = session.reply_to("offer bramble 0 ember 0").lines().map(line => "{line}")
+  expect lines[1]
+    == "Bramble and Ember refuse. A sparrow drops from the hedge: 12 morsels gone, 48 left."
+  expect lines[2].starts_with("Acorn offers: ")
+}
+
+test "the player accepts an offer" {
+  var session = Session.new(all_hands_game(:clover))
+  expect session.take_output()
+    .ends_with("> Will you haul for 10? Your asking price is 10. Type yes or no.")
+  expect session.reply_to("offer b e").starts_with("It's Clover's turn")
+  expect session.reply_to("yes")
+    .starts_with("Agreed! The crumb crosses Puddle Flats. You earn 10 morsels.")
+  expect session.is_finished()
+}
+
+test "a player who is always needed and always refuses strands the crumb" {
+  var session = Session.new(all_hands_game(:clover)), reply = session.take_output()
+  while not session.is_finished() {
+    reply =
+      session.reply_to(if session.turn is :your_offer { "offer a 0 b 0 c 0 d 0 e 0" } else { "no" })
+  }
+
+  expect reply.contains("The birds have eaten the whole reward, and nobody wins.")
+  expect (session.game.crossed, session.game.pecked) == (0, 60)
+}
