@@ -6,7 +6,7 @@ import ./village { Household }
 pub data Hire { household: Household, share: Morsels? }
 
 pub type Page = prices | village | road
-pub type Command = offer(List<Hire>) | yes | no | show(Page) | quit | nothing
+pub type Command = offer(List<Hire>) | bid(Morsels) | yes | no | show(Page) | quit | nothing
 
 pub table Typo      | message: Str {
   unknown_command   | "I don't know that command. Type help for the list."
@@ -52,6 +52,8 @@ pub fn parse(line: Str) -> Command {
   match words {
     [] => :nothing
     ["offer" | "o", ..] => :offer(parse_hires(words[1..]))
+    ["bid" | "b", share] => :bid(parse_share(share))
+    ["bid" | "b", ..] => fail Typo.bad_share
     ["yes" | "y" | "accept"] => :yes
     ["no" | "n" | "refuse"] => :no
     ["quit" | "q"] => :quit

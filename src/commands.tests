@@ -1,5 +1,7 @@
 expect parse("  YES ") == :yes
 expect parse("refuse") == :no
+expect parse("bid 12") == :bid(12)
+expect parse("bid") fails :bad_share
 expect parse("") == :nothing
 expect parse("road") == :show(:road)
 expect parse("yes please") fails :unknown_command

@@ -56,3 +56,13 @@ pub fn computer_offer(game: Game) -> Offer {
   choices(game, wages_offered(game.terms())).first()
     else panic("every household has a crew on every stretch, and every price can be paid")
 }
+
+// Returns the offer that the speaker would make instead of `planned`, if the player would haul for
+// `bid`. It only changes its mind if it would keep more.
+pub fn offer_after_bid(game: Game, planned: Offer, bid: Morsels) -> Offer? {
+  var wages = wages_offered(game.terms())
+  wages[Int(Household.you)] = bid
+  choices(game, wages).first_where(offer => {
+    offer.crew.has(:you) and offer.share(game.speaker) > planned.share(game.speaker)
+  })
+}

@@ -34,3 +34,27 @@ test "a player who always refuses can't make the game last forever" (seed: u64) 
   while not game.is_over() { _ = game.put(computer_offer(game), false) }
   expect game.log.size <= 9 * 18  // It takes 18 pecks to eat the largest reward.
 }
+
+test "a bid has to leave the speaker better off" {
+  // The player can stand in for two of Clover's partners, who get 9 each.
+  game = sample_game(:clover)
+  planned = computer_offer(game)
+  expect offer_after_bid(game, planned, 17) == offer_of([(:clover, 34), (:you, 17), (:bramble, 9)])
+  expect offer_after_bid(game, planned, each(18, 61, 1000)) is none
+}
+
+test "a bid that's taken is a sound offer, and pays the player just what was bid" (
+  seed: u64,
+  bid: u8,
+) {
+  var game = Game.new(seed)
+  while not game.is_over() {
+    var offer = computer_offer(game)
+    if not offer.crew.has(:you) and offer_after_bid(game, offer, bid) is some(better) {
+      expect better.share(:you) == bid
+      offer = better
+    }
+
+    _ = game.put(offer, true)
+  }
+}

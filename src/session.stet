@@ -4,10 +4,11 @@ import ./crews { Crew }
 import ./game { Game, asking_price }
 import ./offers { Offer, Terms }
 import ./plans
+import ./road { Morsels }
 import ./view
 
 // What the game is waiting for.
-type Turn = your_offer | your_answer(Offer) | finished
+type Turn = your_offer | your_answer(Offer) | your_bid(Offer) | finished
 
 pub type Session { game: Game, turn: Turn, unread: List<Text> }
 
@@ -35,6 +36,7 @@ fn Session.prompt(self) -> Text? {
       price = asking_price(@game.terms(), :you)
       "> Will you haul for {offer.share(:you)}? Your asking price is {price}. Type yes or no."
     }
+    :your_bid(_) => "> You're left out. Type bid SHARE to undercut the crew, or no to stand aside."
     :finished => none
   }
 }
@@ -58,6 +60,13 @@ fn Session.advance(edit self) {
       return
     }
 
+    // There's nothing to ask if the speaker wouldn't even pay the player one morsel.
+    if plans.offer_after_bid(@game, offer, 1) is not none {
+      @turn = :your_bid(offer)
+      return
+    }
+
+    @say("{@game.speaker.title} has no use for you here, at any price.")
     @settle(offer, you_agree: false)
   }
 
@@ -101,6 +110,20 @@ fn Session.propose(edit self, hires: [Hire]) {
   @advance()
 }
 
+// The player gets one try, or the best bid could be found by counting down.
+fn Session.undercut(edit self, planned: Offer, bid: Morsels) {
+  if plans.offer_after_bid(@game, planned, bid) is some(better) {
+    @say("{@game.speaker.title} counts on six fingers, and thinks again.")
+    @say(view.proposal(better, @game.terms()))
+    @settle(better, you_agree: true)
+  } else {
+    @say("{@game.speaker.title} would gain nothing by that, and the offer stands.")
+    @settle(planned, you_agree: false)
+  }
+
+  @advance()
+}
+
 fn Session.page(self, page: Page) -> Text {
   match page {
     :prices => view.prices(@game)
@@ -130,7 +153,13 @@ pub fn Session.hear(edit self, line: Str) {
       @settle(offer, you_agree: command == :yes)
       @advance()
     }
+    (:bid(bid), :your_bid(planned)) => @undercut(planned, bid)
+    (:no, :your_bid(planned)) => {
+      @settle(planned, you_agree: false)
+      @advance()
+    }
     (:nothing, _) => {}
+    (:bid(_), _) => @say("You can only bid when you're left out of a crew.")
     (:offer(_), _) => @say("It's {@game.speaker.title}'s turn to make the offer.")
     (:yes | :no, _) => @say("Nobody has offered you anything.")
   }

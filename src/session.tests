@@ -65,3 +65,24 @@ test "a player who is always needed and always refuses strands the crumb" {
   expect reply.contains("The birds have eaten the whole reward, and nobody wins.")
   expect (session.game.crossed, session.game.pecked) == (0, 60)
 }
+
+test "a low enough bid wins a place in the crew" {
+  var session = sample_session(:clover)
+  expect session.reply_to("bid 17").lines()[..3] == [
+    "Clover counts on six fingers, and thinks again.",
+    "Clover offers: Clover 34, You 17, Bramble 9 (wading 15).",
+    "Agreed! The crumb crosses Puddle Flats. You earn 17 morsels.",
+  ]
+}
+
+test "otherwise the crew goes without the player" {
+  var session = sample_session(:clover)
+  expect session.reply_to(each("bid 18", "no")).contains("crosses Puddle Flats. You walk behind.")
+  expect session.game.log[0].offer.shares == [0, 0, 9, 33, 9, 9]
+}
+
+test "a player who's in the crew can't bid" {
+  var session = Session.new(all_hands_game(:clover))
+  expect session.reply_to("bid 3").contains("You can only bid when you're left out of a crew.")
+  expect session.game.log.is_empty()
+}
