@@ -5,7 +5,7 @@ import ./village { Household }
 // A household that's named with no share is offered its asking price.
 pub data Hire { household: Household, share: Morsels? }
 
-pub type Page = prices | village | road
+pub type Page = prices | village | road | log
 pub type Command = offer(List<Hire>) | bid(Morsels) | yes | no | show(Page) | quit | nothing
 
 pub table Typo      | message: Str {

@@ -18,7 +18,7 @@ fn play(seed: u64) {
   loop {
     Console.print(session.take_output())
     if session.is_finished() { return }
-    if input.read_line() is some(line) { session.hear(line.utf8_lossy()) } else { session.quit() }
+    if input.read_line() is some(line) { session.hear(line.utf8_lossy()) } else { session.finish() }
   }
 }
 

@@ -70,8 +70,7 @@ fn Session.advance(edit self) {
     @settle(offer, you_agree: false)
   }
 
-  @say("\n{view.ending(@game)}")
-  @turn = :finished
+  @finish()
 }
 
 fn Session.settle(edit self, offer: Offer, you_agree: Bool) {
@@ -129,11 +128,12 @@ fn Session.page(self, page: Page) -> Text {
     :prices => view.prices(@game)
     :village => view.strengths(@game.village)
     :road => view.road_ahead(@game.road[@game.crossed..])
+    :log => "{view.log(@game)}\n\n{view.portions(@game)}"
   }
 }
 
-pub fn Session.quit(edit self) {
-  @say("You wander home, and leave the crumb on the road.")
+pub fn Session.finish(edit self) {
+  @say("\n{view.ending(@game)}")
   @turn = :finished
 }
 
@@ -147,7 +147,7 @@ pub fn Session.hear(edit self, line: Str) {
 
   match (command, @turn) {
     (:show(page), _) => @say(@page(page))
-    (:quit, _) => @quit()
+    (:quit, _) => @finish()
     (:offer(hires), :your_offer) => @propose(hires)
     (:yes | :no, :your_answer(offer)) => {
       @settle(offer, you_agree: command == :yes)

@@ -154,12 +154,80 @@ pub fn outcome(game: Game) -> Text {
   }
 }
 
-pub fn ending(game: Game) -> Text {
+fn log_line(entry: Entry) -> Text {
+  fate = match entry.outcome {
+    :hauled => "hauled"
+    :refused(refusal) =>
+      "refused by {names(refusal.refusers.members())}; birds took {refusal.pecked}"
+  }
+
+  "  {subject([entry.speaker], "offer")}: {division(entry.offer, entry.speaker)}\n    -> {fate}"
+}
+
+// Lists every offer so far, under the name of its stretch.
+pub fn log(game: Game) -> Text {
+  if game.log.is_empty() { return "No offer has been settled yet." }
+  var lines = List<Text>()
+  for entries in game.log.chunks_by(entry => entry.stretch.place) {
+    stretch = entries[0].stretch
+    lines.push("{stretch.place.title} (needs {needs_text(stretch.needs)})")
+    for entry in entries { lines.push(log_line(entry)) }
+  }
+
+  lines.join("\n")
+}
+
+// Shows who got what on one stretch, where `entries` are its offers. A dash means "didn't haul".
+fn ledger_row(entries: [Entry]) -> List<Text> {
+  deal = entries.first_where(entry => entry.outcome is :hauled)
+  var row: List<Text> = [entries[0].stretch.place.title]
+  for household in Household.all {
+    row.push(
+      if deal is some(made) and made.offer.crew.has(household) {
+        "{made.offer.share(household)}"
+      } else {
+        "-"
+      }
+    )
+  }
+
+  pecked = entries.sum(entry => if entry.outcome is :refused(refusal) { refusal.pecked } else { 0 })
+  row.push("{pecked}")
+  row
+}
+
+pub fn portions(game: Game) -> Text {
+  var heading: List<Text> = [""], totals: List<Text> = ["Portions"]
+  for household in Household.all {
+    heading.push(household.title)
+    totals.push("{game.portion(household)}")
+  }
+
+  heading.push("Birds")
+  totals.push("{game.pecked}")
+  var rows: List<List<Text>> = [heading]
+  for entries in game.log.chunks_by(entry => entry.stretch.place) { rows.push(ledger_row(entries)) }
+  rows.push(totals)
+  columns(rows, household_count + 1)
+}
+
+const ranks: List<Text> = ["first", "second", "third", "fourth", "fifth", "last"]
+
+fn verdict(game: Game) -> Text {
+  if not game.is_over() { return "You wander home, and leave the crumb on the road." }
   if not game.is_home() {
     return "The birds have eaten the whole reward, and nobody wins."
   }
 
   most = game.portions.max() else panic("there are six households")
   winners = Household.all.filter(household => game.portion(household) == most)
-  "The crumb is home! {subject(winners, "win")} with {morsels(most)}."
+  news = "The crumb is home! {subject(winners, "win")} with {morsels(most)}."
+  if winners.has(:you) { return "{news} There will be songs." }
+  rank = ranks[game.portions.count(portion => portion > game.portion(:you))]
+  "{news} You come {rank}, with {game.portion(:you)}."
+}
+
+// Closes the game, whether it's over or the player has left it.
+pub fn ending(game: Game) -> Text {
+  "THE LOG\n{log(game)}\n\nFINAL PORTIONS\n{portions(game)}\n\n{verdict(game)}"
 }
