@@ -5,7 +5,7 @@ import ./village { Household }
 // A household that's named with no share is offered its asking price.
 pub data Hire { household: Household, share: Morsels? }
 
-pub type Page = prices | village | road | log
+pub type Page = help | prices | crews | village | road | log
 pub type Command = offer(List<Hire>) | bid(Morsels) | yes | no | show(Page) | quit | nothing
 
 pub table Typo      | message: Str {
@@ -57,6 +57,7 @@ pub fn parse(line: Str) -> Command {
     ["yes" | "y" | "accept"] => :yes
     ["no" | "n" | "refuse"] => :no
     ["quit" | "q"] => :quit
+    ["?"] => :show(:help)
     [word] => :show(Page.from_name(word) else fail Typo.unknown_command)
     else => fail Typo.unknown_command
   }

@@ -2,6 +2,7 @@
 import cli
 import io
 import ./game { Game }
+import ./help
 import ./session { Session }
 
 // A bargaining game about hauling an enormous crumb.
@@ -12,7 +13,7 @@ data Options {
 Options is cli.Cli { seed as "--seed N" }
 
 fn play(seed: u64) {
-  Console.print("SHARES OF THE CRUMB (seed {seed})")
+  Console.print("SHARES OF THE CRUMB (seed {seed})\n\n{help.welcome}")
   var session = Session.new(Game.new(seed))
   var input = io.stdin()
   loop {

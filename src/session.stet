@@ -2,6 +2,7 @@
 import ./commands { Command, Hire, Page }
 import ./crews { Crew }
 import ./game { Game, asking_price }
+import ./help
 import ./offers { Offer, Terms }
 import ./plans
 import ./road { Morsels }
@@ -31,7 +32,8 @@ fn Session.say(edit self, text: Str) { @unread.push(text) }
 
 fn Session.prompt(self) -> Text? {
   match @turn {
-    :your_offer => "> Your turn to divide {@game.reward}. Type offer NAME SHARE NAME SHARE ..."
+    :your_offer =>
+      "> Your turn to divide {@game.reward}. Type offer NAME SHARE NAME SHARE..., or crews."
     :your_answer(offer) => {
       price = asking_price(@game.terms(), :you)
       "> Will you haul for {offer.share(:you)}? Your asking price is {price}. Type yes or no."
@@ -125,7 +127,13 @@ fn Session.undercut(edit self, planned: Offer, bid: Morsels) {
 
 fn Session.page(self, page: Page) -> Text {
   match page {
+    :help => help.commands
     :prices => view.prices(@game)
+    :crews => if @turn is :your_offer {
+      view.crews_for_hire(plans.choices(@game, plans.asking_prices(@game.terms())))
+    } else {
+      "You can list your crews when it's your turn to make the offer."
+    }
     :village => view.strengths(@game.village)
     :road => view.road_ahead(@game.road[@game.crossed..])
     :log => "{view.log(@game)}\n\n{view.portions(@game)}"

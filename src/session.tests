@@ -86,3 +86,19 @@ test "a player who's in the crew can't bid" {
   expect session.reply_to("bid 3").contains("You can only bid when you're left out of a crew.")
   expect session.game.log.is_empty()
 }
+
+test "looking at a page changes nothing" {
+  var session = sample_session(each(village.Household.all))
+  prompt = session.take_output()
+  log = copy session.game.log
+  reply = session.reply_to(each(Page.all).name)
+  expect reply.ends_with("\n{prompt}") and session.game.log == log
+}
+
+test "every listed crew can be typed in, agrees, and leaves the player what the list says" {
+  var session = sample_session(:you)
+  listing = session.reply_to("crews")
+  (keep, command) = listing.lines()[each(1..=6)].cut(':')
+  expect keep == "  keep  42"
+  expect session.reply_to(command else "").contains("You earn 42 morsels.")
+}

@@ -77,6 +77,11 @@ pub fn arrival(game: Game) -> Text {
   "{trail}  {game.crossed + 1} of {game.road.size}: {place.title}\n{place.scene}"
 }
 
+fn speaking_order(first: Household) -> Text {
+  order = Household.all[Int(first)..] + Household.all[..Int(first)]
+  order.map(household => household.title).join(", ")
+}
+
 pub fn prices(game: Game) -> Text {
   terms = game.terms()
   counted = Power.count(terms.village, terms.needs)
@@ -96,7 +101,13 @@ pub fn prices(game: Game) -> Text {
     rows.push(row)
   }
 
-  "Reward: {morsels(terms.reward)}. Needs {needs_text(terms.needs)}.\n{columns(rows, skills.size + 3)}"
+  lines: List<Text> = [
+    "Reward: {morsels(terms.reward)}. Needs {needs_text(terms.needs)}.",
+    columns(rows, skills.size + 3),
+    "Turns: {speaking_order(terms.speaker)}.",
+  ]
+
+  lines.join("\n")
 }
 
 // Lists the crew with their shares, the speaker first.
@@ -108,6 +119,17 @@ fn division(offer: Offer, speaker: Household) -> Text {
 pub fn proposal(offer: Offer, terms: Terms) -> Text {
   strength = crew_strength(offer.crew, terms.village, terms.needs)
   "{subject([terms.speaker], "offer")}: {division(offer, terms.speaker)} ({strength})."
+}
+
+// Lists the player's possible offers as lines to type.
+pub fn crews_for_hire(choices: [Offer]) -> Text {
+  lines = choices.map(offer => {
+    partners = offer.crew.without(:you).members()
+    wages = partners.map(partner => " {partner.name} {offer.share(partner)}").join("")
+    "  keep {"{offer.share(:you)}".pad_start(3)}:  offer{wages}"
+  })
+
+  "At their asking prices, these crews are sure to agree:\n{lines.join("\n")}"
 }
 
 pub fn flaw(problem: Flaw, offer: Offer, terms: Terms) -> Text {

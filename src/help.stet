@@ -1,0 +1,39 @@
+// The game's explanations of itself.
+
+pub const welcome = """
+  A crumb the size of a barn has fallen at the edge of the village. Six households
+  must haul it to the pantry, and each stretch of road has a reward for its crew.
+  You are head of one household. Get the crumb home with the largest portion.
+
+  The households take turns to offer a crew and a division of the reward. They've
+  counted how often each of them is vital to a crew, and ask for shares to match.
+  Pay a household what it asks, and it will never refuse. Pay less, and it might:
+  then the birds peck away a fifth of the reward, and the next household speaks.
+
+  Type help for the commands.
+  """
+
+pub const commands = """
+  On your turn
+    offer acorn 12 clover 9   Hire these two. You haul too, and keep the rest.
+    offer a c                 Hire them at their asking prices. Initials will do.
+    offer me 39 a 12 c 9      Give every share. They must add up exactly.
+    crews                     List the crews that you could hire.
+  On another household's turn
+    yes, no                   Answer an offer. One no from the crew sinks it.
+    bid 10                    If you're left out, offer to haul for 10. You get one
+                              try, which works if the speaker would keep more.
+  At any time
+    prices                    This stretch's needs, and what each household asks.
+    village, road             Everyone's strengths, and the stretches ahead.
+    log                       Every offer so far, and the portions.
+    help, quit
+
+  "Vital" counts the crews that could cross this stretch, but not if that household
+  dropped out. Be vital 10 times out of everyone's 50, and you ask for 10/50 of the
+  reward. The further an offer falls below that, the likelier a refusal.
+
+  The speaker keeps what it doesn't promise, so a turn on a rich stretch is a
+  prize. The turn moves on after every offer, so a well-timed no can win you that
+  prize, or deny the leader. But if the birds eat a whole reward, nobody wins.
+  """
