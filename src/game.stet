@@ -45,7 +45,10 @@ pub fn Game.new(seed: u64) -> Game {
   var rng = random.new(seed)
   village = Village.deal(edit rng)
   stretches = road.lay_out(village, edit rng)
-  speaker = Household.all[rng.below(household_count)]
+
+  // The player is among the first three to speak, and so has at least two turns in nine stretches.
+  openers: [Household; 3] = [:dewdrop, :ember, :you]
+  speaker = openers[rng.below(openers.size)]
   Game.start(village, stretches, speaker, rng)
 }
 

@@ -27,6 +27,7 @@ test "a player who always agrees gets the crumb home" (seed: u64) {
   while not game.is_over() { _ = game.put(computer_offer(game), true) }
   expect game.is_home()
   expect game.portions.sum() + game.pecked == 800
+  expect game.log.count(entry => entry.speaker == :you) >= 2
 }
 
 test "a player who always refuses can't make the game last forever" (seed: u64) {

@@ -8,10 +8,10 @@ type Percent = Int where 0 <= it <= 100
 // `give` is the most of its own price that a household might let go. `squeeze` is how much of a
 // partner's give it tries to keep for itself when it makes an offer.
 pub table Temper | give: Percent | squeeze: Percent | description: Str {
-  proud          | 0             | 30               | "proud, never bends"
+  proud          | 0             | 50               | "proud, never bends"
   grasping       | 30            | 60               | "grasping, hardly bends"
   reckless       | 50            | 50               | "reckless, bends a little"
-  anxious        | 70            | 20               | "anxious, often bends"
+  anxious        | 70            | 40               | "anxious, often bends"
   easygoing      | 90            | 0                | "easygoing, bends a lot"
   unknown        | 50            | 0                | ""  // This is what the others assume about the player.
 }
