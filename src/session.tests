@@ -102,3 +102,64 @@ test "every listed crew can be typed in, agrees, and leaves the player what the 
   expect keep == "  keep  42"
   expect session.reply_to(command else "").contains("You earn 42 morsels.")
 }
+
+type SmallShare = Int where 0 <= it <= 40
+type Move = yes | no | bid(SmallShare) | offer(List<(village.Household, SmallShare?)>) | junk(Text)
+
+fn Move.line(self) -> Text {
+  match self {
+    :yes => "yes"
+    :no => "no"
+    :bid(share) => "bid {share}"
+    :offer(hires) => "offer"
+      + hires
+        .map(((household, share)) => {
+          if share is some(amount) { " {household.name} {amount}" } else { " {household.name}" }
+        })
+        .join("")
+    :junk(text) => text
+  }
+}
+
+// Replays the log with its own arithmetic, and checks each offer in it against the spec.
+fn audit(game: Game) {
+  var portions = [0; 6], at = 0, reward: Int = game.road[0].place.reward
+  for entry in game.log {
+    expect entry.stretch == game.road[at]
+    expect entry.offer.shares.sum() == reward
+    match entry.outcome {
+      :hauled => {
+        seats = [0, 1, 2, 3, 4, 5].filter(seat => entry.offer.crew.seats[seat])
+        expect seats.size <= entry.stretch.needs.room
+        for skill, least in entry.stretch.needs.least {
+          expect seats.sum(seat => game.village.strengths[seat][skill]) >= least
+        }
+
+        for seat in seats { portions[seat] += entry.offer.shares[seat] }
+        at += 1
+        reward = if at < game.road.size { game.road[at].place.reward } else { 0 }
+      }
+      :refused(refusal) => {
+        expect refusal.pecked > 0
+        reward -= refusal.pecked
+      }
+    }
+  }
+
+  expect (game.portions, game.crossed, game.reward) == (portions, at, reward)
+}
+
+test "whatever the player types, the log keeps the rules" (seed: u64, moves: List<Move>) {
+  var session = Session.new(Game.new(seed))
+  for move in moves {
+    if session.is_finished() { break }
+    _ = session.reply_to(move.line())
+
+    // Random offers are seldom sound, so hire the best crew to keep the game moving.
+    if session.turn is :your_offer and move is :yes {
+      _ = session.reply_to(session.page(:crews).lines()[1].cut(':').1 else "")
+    }
+  }
+
+  audit(session.game)
+}

@@ -1,0 +1,53 @@
+#!/usr/bin/env python3
+"""Plays whole games with the built program through pipes, and audits the numbers that it prints."""
+import os
+import re
+import subprocess
+
+
+def shares_in(line):
+    return {name: int(share) for name, share in re.findall(r"([A-Z][a-z]+) (\d+)", line)}
+
+
+def play(seed):
+    game = subprocess.Popen(
+        [os.environ["PROGRAM"], "--seed", str(seed)],
+        stdin=subprocess.PIPE, stdout=subprocess.PIPE, text=True,
+    )
+    lines, best_crew, earned = [], None, {}
+    for line in game.stdout:
+        lines.append(line.rstrip("\n"))
+        reply = None
+        if found := re.match(r"Reward: (\d+)|.* gone, (\d+) left", line):
+            reward = int(found[1] or found[2])
+        elif re.match(r"\w+ offers?: ", line):
+            shares = shares_in(line)
+            assert sum(shares.values()) == reward, (seed, line, reward)
+        elif line.startswith("Agreed!"):
+            for name, share in shares.items():
+                earned[name] = earned.get(name, 0) + share
+        elif line.startswith("  keep") and best_crew is None:
+            best_crew = line.split(":")[1].strip()
+        elif line.startswith("> Your turn"):
+            reply, best_crew = best_crew or "crews", None
+        elif line.startswith("> Will you haul"):
+            reply = "no" if len(lines) % 4 == 0 else "yes"
+        elif line.startswith("> You're left out"):
+            reply = "bid 8"
+
+        if re.match(r".* refuses?\. ", line):
+            assert not lines[-2].startswith("You offer"), (seed, "an asking price was refused")
+        if reply:
+            print(reply, file=game.stdin, flush=True)
+
+    assert game.wait() == 0, seed
+    assert lines[-1].startswith("The crumb is home!"), (seed, lines[-1])
+    names = lines[lines.index("FINAL PORTIONS") + 1].split()
+    portions = dict(zip(names, map(int, lines[-3].split()[1:])))
+    assert sum(portions.values()) == 800, (seed, portions)
+    for name in names[:-1]:
+        assert portions[name] == earned.get(name, 0), (seed, name)
+
+
+for seed in [*range(100), 2**64 - 1]:
+    play(seed)
