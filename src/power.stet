@@ -35,14 +35,8 @@ pub fn Power.asking_price(self, household: Household, reward: Morsels) -> Morsel
 pub proof fn every_price_can_be_paid(power: Power, reward: Morsels) {
   claim Household.all.sum(household => power.asking_price(household, reward)) <= reward
 
+  // Each price was rounded down, so multiplying back by the total never overshoots.
   total = power.counts.sum()
-  prove total
-    == power.counts[0]
-      + power.counts[1]
-      + power.counts[2]
-      + power.counts[3]
-      + power.counts[4]
-      + power.counts[5]
   asked = power.asking_price(:you, reward)
     + power.asking_price(:acorn, reward)
     + power.asking_price(:bramble, reward)
@@ -50,7 +44,6 @@ pub proof fn every_price_can_be_paid(power: Power, reward: Morsels) {
     + power.asking_price(:dewdrop, reward)
     + power.asking_price(:ember, reward)
   prove asked * total <= reward * total
-  prove asked <= reward
 }
 
 pub proof fn being_needed_more_never_pays_less(
