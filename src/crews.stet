@@ -1,5 +1,4 @@
 // Hauling crews, and whether one can cross a stretch of road.
-import arrays
 import ./village { Household, Skill, Village, household_count }
 
 pub data Crew { seats: [Bool; household_count] }
@@ -7,8 +6,8 @@ pub data Crew { seats: [Bool; household_count] }
 // A crew needs `least` of each skill between them, and may have at most `room` households.
 pub data Needs { least: [Int; 3], room: Int = household_count }
 
-pub const all_crews: List<Crew> = List.filled_by(1 << household_count, bits => Crew {
-  seats: arrays.filled_by(seat => ((bits >> seat) & 1) == 1),
+pub const all_crews: List<Crew> = List.filled_by(1 << household_count, bits => {
+  Crew.of(Household.all.filter(household => ((bits >> Int(household)) & 1) == 1))
 })
 
 pub fn Crew.of(members: [Household]) -> Crew {

@@ -1,23 +1,32 @@
 // How a speaker chooses a crew. A plan is only a suggestion, which `Game.put` checks like any
 // other.
-import arrays
 import ./crews { Crew, all_crews }
 import ./game { Game }
 import ./offers { Offer, Shares, Terms }
 import ./power { Power }
 import ./road { Morsels }
 import ./tempers { temper_of }
-import ./village { Household }
+import ./village { Household, household_count }
 
 pub fn asking_prices(terms: Terms) -> Shares {
   counted = Power.count(terms.village, terms.needs)
-  arrays.filled_by(seat => counted.asking_price(Household.all[seat], terms.reward))
+  var prices: Shares = [0; household_count]
+  for seat, household in Household.all {
+    prices[seat] = counted.asking_price(household, terms.reward)
+  }
+
+  prices
 }
 
 fn wages_offered(terms: Terms) -> Shares {
   prices = asking_prices(terms)
   temper = temper_of(terms.speaker)
-  arrays.filled_by(seat => temper.wage_for(temper_of(Household.all[seat]), prices[seat]))
+  var wages: Shares = [0; household_count]
+  for seat, partner in Household.all {
+    wages[seat] = temper.wage_for(temper_of(partner), prices[seat])
+  }
+
+  wages
 }
 
 // A lean crew can cross, and has no partner whom the speaker could do without.
@@ -31,7 +40,7 @@ fn is_lean(crew: Crew, terms: Terms) -> Bool {
 
 // Pays each partner its wage and the speaker the rest, or returns none if the wages are too high.
 fn hire(crew: Crew, wages: Shares, terms: Terms) -> Offer? {
-  var shares: Shares = [0; 6]
+  var shares: Shares = [0; household_count]
   for partner in crew.without(terms.speaker).members() {
     shares[Int(partner)] = wages[Int(partner)]
   }

@@ -1,6 +1,5 @@
 // How often each household is indispensable on a stretch, and the price that it asks as a result.
 // This is the Banzhaf index of voting theory.
-import arrays
 import ./crews { Crew, Needs, all_crews }
 import ./road { Morsels }
 import ./village { Household, Village, household_count }
@@ -15,11 +14,12 @@ pub fn is_indispensable(household: Household, crew: Crew, village: Village, need
 }
 
 pub fn Power.count(village: Village, needs: Needs) -> Power {
-  Power {
-    counts: arrays.filled_by(seat => {
-      all_crews.count(crew => is_indispensable(Household.all[seat], crew, village, needs))
-    }),
+  var counts: [CrewCount; household_count] = [0; household_count]
+  for seat, household in Household.all {
+    counts[seat] = all_crews.count(crew => is_indispensable(household, crew, village, needs))
   }
+
+  Power { counts }
 }
 
 pub fn Power.of(self, household: Household) -> Int { @counts[Int(household)] }

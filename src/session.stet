@@ -7,6 +7,7 @@ import ./offers { Offer, Terms }
 import ./plans
 import ./road { Morsels }
 import ./view
+import ./village { household_count }
 
 // What the game is waiting for.
 type Turn = your_offer | your_answer(Offer) | your_bid(Offer) | finished
@@ -83,7 +84,7 @@ fn Session.settle(edit self, offer: Offer, you_agree: Bool) {
 
 // The player always hauls, and keeps what's left unless the line gives the player's share too.
 fn draft(hires: [Hire], terms: Terms) -> Offer {
-  var offer = Offer { crew: Crew.of([:you]), shares: [0; 6] }
+  var offer = Offer { crew: Crew.of([:you]), shares: [0; household_count] }
   for hire in hires {
     offer.crew.seats[Int(hire.household)] = true
     if hire.household != :you {
