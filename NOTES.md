@@ -17,3 +17,22 @@
 5. Every refusal makes the reward smaller, so no quarrel lasts forever.
 6. I'm paid just what I was promised, and never haul without agreeing. No morsel appears or vanishes.
 7. A typing mistake costs me nothing.
+
+## Other rules
+- Each household has 12 points of strength, from 1 to 7 in each of wading, pulling and balance.
+- A stretch needs 50% to 70% of the village's strength in each of its skills, but never so much that
+  a household has no crew to join. The bridge holds at most three households.
+- A household is indispensable once for each crew that can cross, but couldn't without it. Prices
+  are rounded down, so one can be 0, and they fall with the reward.
+- The speaker has to haul. The turn moves on after every offer, and can't be passed. The player is
+  among the first three to speak.
+- The birds' fifth is rounded up, and is taken once for each offer, however many refuse it.
+- Below its price, the chance that a household refuses grows with the square of the shortfall. It's
+  drawn afresh for each offer, and depends on the household's temper.
+- A computer speaker may offer less than the asking prices, to the player too. It hires the crew
+  that leaves it most, and between equals the one whose portions are smallest.
+- A player who's left out gets one bid, which is taken if the speaker would then keep more. A bid
+  that isn't taken is no refusal, so the birds get nothing. The player isn't asked if even a bid of
+  1 would fail.
+- Households that tie for the largest portion all win.
+- `quit`, or the end of the input, prints the log and the portions, names no winner and exits with 0.
