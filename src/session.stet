@@ -1,5 +1,5 @@
 // The conversation with the player: it takes a line and returns the reply, and uses no ports.
-import ./commands { Command, Hire, Page }
+import ./commands { Command, Hire, Page, Typo }
 import ./crews { Crew }
 import ./game { Game, asking_price }
 import ./help
@@ -162,6 +162,7 @@ pub fn Session.hear(edit self, line: Str) {
       @settle(offer, you_agree: command == :yes)
       @advance()
     }
+    (:bid(bid), :your_bid(_)) if bid > @game.reward => @say(Typo.bad_share.message)
     (:bid(bid), :your_bid(planned)) => @undercut(planned, bid)
     (:no, :your_bid(planned)) => {
       @settle(planned, you_agree: false)

@@ -1,4 +1,4 @@
-import ./samples { all_hands_game, sample_game }
+import ./samples { all_hands_game, offer_of, sample_game }
 import ./village
 
 fn sample_session(speaker: village.Household) -> Session {
@@ -79,6 +79,26 @@ test "otherwise the crew goes without the player" {
   var session = sample_session(:clover)
   expect session.reply_to(each("bid 18", "no")).contains("crosses Puddle Flats. You walk behind.")
   expect session.game.log[0].offer.shares == [0, 0, 9, 33, 9, 9]
+}
+
+test "a bid above the reward is a typing mistake, and doesn't use up the one bid" {
+  var session = Session.new(Game.new(7))
+  for line in ["offer b c", "yes", "yes"] { _ = session.reply_to(line) }
+  expect session.game.reward == 80
+  expect session.reply_to(each("bid 81", "bid 500")) == """
+    A share is a whole number of morsels, from 0 up to the reward.
+    > You're left out. Type bid SHARE to undercut the crew, or no to stand aside.
+    """
+  expect session.reply_to("bid 10").contains("crosses Snail Mire. You earn 10 morsels.")
+}
+
+test "a bid can be as high as what the birds have left, and no higher" {
+  var game = sample_game(:bramble)
+  _ = game.put(offer_of([(:bramble, 60), (:you, 0), (:ember, 0)]), false)
+  var session = Session.new(game)
+  expect session.take_output().contains("> You're left out.") and session.game.reward == 48
+  expect session.reply_to("bid 49").starts_with("A share is a whole number of morsels")
+  expect session.reply_to("bid 48").starts_with("Clover would gain nothing by that")
 }
 
 test "a player who's in the crew can't bid" {
