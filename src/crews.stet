@@ -10,6 +10,22 @@ pub const all_crews: List<Crew> = List.filled_by(1 << household_count, bits => {
   Crew.of(Household.all.filter(household => ((bits >> Int(household)) & 1) == 1))
 })
 
+// So a count or a search over `all_crews` misses no crew, and meets none twice.
+pub proof fn is_listed_once(crew: Crew) {
+  claim all_crews.has(crew)
+  claim every i, first in all_crews {
+    every j, second in all_crews { i == j or first != second }
+  }
+
+  prove all_crews.size == 64
+  prove every i in 0..64 { number_of(all_crews[i]) == i }
+  prove all_crews[number_of(crew)] == crew
+}
+
+spec fn number_of(crew: Crew) -> Int {
+  range_list(0, household_count).sum(seat => if crew.seats[seat] { 1 << seat } else { 0 })
+}
+
 pub fn Crew.of(members: [Household]) -> Crew {
   var seats = [false; household_count]
   for member in members { seats[Int(member)] = true }

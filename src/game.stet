@@ -70,6 +70,13 @@ pub fn Game.terms(self) -> Terms {
 pub fn Game.portion(self, household: Household) -> Int { @portions[Int(household)] }
 
 pub fn asking_price(terms: Terms, household: Household) -> Morsels {
+  // The price is the household's part of what the birds have left, rounded down, by how often it's
+  // indispensable on this stretch.
+  spec own = power.times_vital(Int(household), terms.village, terms.needs)
+  spec total =
+    range_list(0, household_count).sum(seat => power.times_vital(seat, terms.village, terms.needs))
+  claim result * total <= terms.reward * own < (result + 1) * total
+
   Power.count(terms.village, terms.needs).asking_price(household, terms.reward)
 }
 

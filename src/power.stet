@@ -9,13 +9,40 @@ type CrewCount = Int where 0 <= it <= 64
 // Somebody is indispensable wherever some crew can cross and an empty one can't.
 pub data Power { counts: [CrewCount; household_count] } where counts.sum() > 0
 
+// The household is in a crew that can cross, and the rest of that crew would lack some skill. Like
+// `is_fit`, this shares nothing with the code.
+pub spec fn is_vital(seat: Int, crew: Crew, village: Village, needs: Needs) -> Bool {
+  0 <= seat < household_count
+    and crew.seats[seat]
+    and crews.is_fit(crew, village, needs)
+    and any skill in 0..3 {
+      range_list(0, household_count).sum(other => if crew.seats[other] and other != seat {
+        village.strengths[other][skill]
+      } else {
+        0
+      }) < needs.least[skill]
+    }
+}
+
+pub spec fn times_vital(seat: Int, village: Village, needs: Needs) -> Int {
+  all_crews.count(crew => is_vital(seat, crew, village, needs))
+}
+
 pub fn is_indispensable(household: Household, crew: Crew, village: Village, needs: Needs) -> Bool {
+  claim result == is_vital(Int(household), crew, village, needs)
+
   crew.meets(village, needs) and not crew.without(household).meets(village, needs)
 }
 
 pub fn Power.count(village: Village, needs: Needs) -> Power {
+  claim every seat in 0..household_count {
+    result.counts[seat] == times_vital(seat, village, needs)
+  }
+
   var counts: [CrewCount; household_count] = [0; household_count]
   for seat, household in Household.all {
+    invariant every done in 0..seat { counts[done] == times_vital(done, village, needs) }
+
     counts[seat] = all_crews.count(crew => is_indispensable(household, crew, village, needs))
   }
 
