@@ -61,6 +61,17 @@ pub spec fn is_fit(crew: Crew, village: Village, needs: Needs) -> Bool {
   }
 }
 
+pub spec fn has_a_crew(seat: Int, village: Village, needs: Needs) -> Bool {
+  0 <= seat < household_count
+    and any crew: Crew { crew.seats[seat] and is_fit(crew, village, needs) }
+}
+
+// Crossing takes somebody, and nobody is shut out: each household is in some crew that can cross.
+pub spec fn is_fair(village: Village, needs: Needs) -> Bool {
+  (any skill in 0..3 { needs.least[skill] > 0 })
+    and every seat in 0..household_count { has_a_crew(seat, village, needs) }
+}
+
 pub fn Crew.meets(self, village: Village, needs: Needs) -> Bool {
   claim result == is_fit(self, village, needs)
 

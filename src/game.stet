@@ -26,6 +26,8 @@ pub type Game {
 }
   claim @crossed <= @road.size
   claim if @crossed == @road.size { @reward == 0 }
+  // Every household has a crew on every stretch.
+  claim every stretch in @road { crews.is_fair(@village, stretch.needs) }
   // No morsel appears or vanishes.
   claim @portions.sum() + @pecked + @reward
     == @road[..min(@crossed + 1, @road.size)].sum(stretch => stretch.place.reward)
@@ -37,11 +39,14 @@ pub fn Game.start(
   take rng: random.Rng,
 ) -> Game {
   require not stretches.is_empty()
+  proved require every stretch in stretches { crews.is_fair(village, stretch.needs) }
 
   Game { village, reward: stretches[0].place.reward, road: stretches, speaker, rng }
 }
 
 pub fn Game.new(seed: u64) -> Game {
+  claim never panics
+
   var rng = random.new(seed)
   village = Village.deal(edit rng)
   stretches = road.lay_out(village, edit rng)
@@ -63,13 +68,13 @@ pub fn Game.stretch(self) -> Stretch {
   @road[@crossed]
 }
 
-pub fn Game.terms(self) -> Terms {
-  Terms { village: @village, needs: @stretch().needs, reward: @reward, speaker: @speaker }
-}
+pub fn Game.terms(self) -> Terms { Terms.new(@village, @stretch().needs, @reward, @speaker) }
 
 pub fn Game.portion(self, household: Household) -> Int { @portions[Int(household)] }
 
 pub fn asking_price(terms: Terms, household: Household) -> Morsels {
+  claim never panics
+
   // The price is the household's part of what the birds have left, rounded down, by how often it's
   // indispensable on this stretch.
   spec own = power.times_vital(Int(household), terms.village, terms.needs)

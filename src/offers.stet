@@ -7,7 +7,19 @@ pub type Shares = [Morsels; household_count]
 pub data Offer { crew: Crew, shares: Shares }
 
 // What's being bargained over, and whose turn it is to make an offer.
-pub data Terms { village: Village, needs: Needs, reward: Morsels, speaker: Household }
+pub type Terms {
+  pub readonly village: Village,
+  pub readonly needs: Needs,
+  pub readonly reward: Morsels,
+  pub readonly speaker: Household,
+}
+  claim crews.is_fair(@village, @needs)
+
+pub fn Terms.new(village: Village, needs: Needs, reward: Morsels, speaker: Household) -> Terms {
+  proved require crews.is_fair(village, needs)
+
+  Terms { village, needs, reward, speaker }
+}
 
 pub type Flaw = speaker_stays_home | pays_outsider | wrong_total | unfit_crew
 

@@ -1,5 +1,7 @@
 // How often each household is indispensable on a stretch, and the price that it asks as a result.
 // This is the Banzhaf index of voting theory.
+part proofs/power
+
 import ./crews { Crew, Needs, all_crews }
 import ./road { Morsels }
 import ./village { Household, Village, household_count }
@@ -35,6 +37,8 @@ pub fn is_indispensable(household: Household, crew: Crew, village: Village, need
 }
 
 pub fn Power.count(village: Village, needs: Needs) -> Power {
+  proved require crews.is_fair(village, needs)
+  claim never panics
   claim every seat in 0..household_count {
     result.counts[seat] == times_vital(seat, village, needs)
   }
@@ -46,6 +50,7 @@ pub fn Power.count(village: Village, needs: Needs) -> Power {
     counts[seat] = all_crews.count(crew => is_indispensable(household, crew, village, needs))
   }
 
+  proof somebody_is_vital(village, needs)
   Power { counts }
 }
 
