@@ -31,6 +31,19 @@ pub type Game {
   // No morsel appears or vanishes.
   claim @portions.sum() + @pecked + @reward
     == @road[..min(@crossed + 1, @road.size)].sum(stretch => stretch.place.reward)
+  // The log accounts for every stretch that was crossed, and for every morsel that was paid or
+  // pecked.
+  claim @crossed == @log.count(entry => entry.outcome is :hauled)
+  claim every seat in 0..household_count {
+    @portions[seat]
+      == @log.sum(entry => if entry.outcome is :hauled { entry.offer.shares[seat] } else { 0 })
+  }
+  claim @pecked
+    == @log.sum(entry => if entry.outcome is :refused(refusal) { refusal.pecked } else { 0 })
+  // Nothing changes the village or the road, or rewrites the log.
+  claim every method {
+    @village == old @village and @road == old @road and (old @log).is_prefix_of(@log)
+  }
 
 pub fn Game.start(
   village: Village,
@@ -68,7 +81,14 @@ pub fn Game.stretch(self) -> Stretch {
   @road[@crossed]
 }
 
-pub fn Game.terms(self) -> Terms { Terms.new(@village, @stretch().needs, @reward, @speaker) }
+pub fn Game.terms(self) -> Terms {
+  require not @is_home()
+  claim never panics
+  claim result.village == @village and result.needs == @road[@crossed].needs
+  claim result.reward == @reward and result.speaker == @speaker
+
+  Terms.new(@village, @stretch().needs, @reward, @speaker)
+}
 
 pub fn Game.portion(self, household: Household) -> Int { @portions[Int(household)] }
 
@@ -129,6 +149,16 @@ pub fn Game.put(edit self, offer: Offer, you_agree: Bool) -> Outcome {
   claim fails == not offers.is_sound(offer, terms)
   claim if fails { identical(self, old self) }
 
+  // The log gains one entry, which says who offered what, where, and what came of it.
+  claim if succeeds {
+    @log
+      == old @log
+        + [Entry { stretch: @road[old @crossed], speaker: old @speaker, offer, outcome: result }]
+  }
+
+  // The turn goes round the village, whatever the answer.
+  claim if succeeds { Int(@speaker) == (Int(old @speaker) + 1) % household_count }
+
   // A deal moves the crumb one stretch, and pays each household just what it was promised.
   claim if succeeds and result is :hauled {
     @crossed == old @crossed + 1 and @pecked == old @pecked and every seat in 0..household_count {
@@ -141,11 +171,22 @@ pub fn Game.put(edit self, offer: Offer, you_agree: Bool) -> Outcome {
     @crossed == old @crossed and @portions == old @portions and @reward < old @reward
   }
 
+  // The birds take a fifth, rounded up.
+  claim if succeeds and result is :refused(refusal) {
+    @reward == old @reward - refusal.pecked
+      and 5 * (refusal.pecked - 1) < old @reward <= 5 * refusal.pecked
+  }
+
   // Only the player, or a household that's offered less than its price, can stop a deal.
   claim if succeeds and result is :refused(refusal) {
     refusal.refusers.size() > 0 and every household: Household {
       if refusal.refusers.has(household) { may_refuse(household, offer, terms, you_agree) }
     }
+  }
+
+  // The log names the player among those who refused whenever the player was asked and said no.
+  claim if succeeds and offer.crew.has(:you) and terms.speaker != :you and not you_agree {
+    result is :refused(refusal) and refusal.refusers.has(:you)
   }
 
   // The player is never made to haul.
