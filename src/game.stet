@@ -28,6 +28,7 @@ pub type Game {
   claim if @crossed == @road.size { @reward == 0 }
   // Every household has a crew on every stretch.
   claim every stretch in @road { crews.is_fair(@village, stretch.needs) }
+  claim @pecked >= 0 and every portion in @portions { portion >= 0 }
   // No morsel appears or vanishes.
   claim @portions.sum() + @pecked + @reward
     == @road[..min(@crossed + 1, @road.size)].sum(stretch => stretch.place.reward)

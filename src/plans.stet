@@ -1,7 +1,9 @@
 // How a speaker chooses a crew. A plan is only a suggestion, which `Game.put` checks like any
 // other.
+part proofs/plans
+
 import ./crews { Crew, all_crews }
-import ./game { Game }
+import ./game { Game, asking_price }
 import ./offers { Offer, Shares, Terms }
 import ./power { Power }
 import ./road { Morsels }
@@ -9,16 +11,23 @@ import ./tempers { temper_of }
 import ./village { Household, household_count }
 
 pub fn asking_prices(terms: Terms) -> Shares {
+  claim every household: Household { result[Int(household)] == asking_price(terms, household) }
+  claim result.sum() <= terms.reward
+
   counted = Power.count(terms.village, terms.needs)
   var prices: Shares = [0; household_count]
   for seat, household in Household.all {
     prices[seat] = counted.asking_price(household, terms.reward)
   }
 
+  proof power.every_price_can_be_paid(counted, terms.reward)
   prices
 }
 
 fn wages_offered(terms: Terms) -> Shares {
+  claim every household: Household { result[Int(household)] <= asking_price(terms, household) }
+  claim result.sum() <= terms.reward
+
   prices = asking_prices(terms)
   temper = temper_of(terms.speaker)
   var wages: Shares = [0; household_count]
@@ -30,7 +39,19 @@ fn wages_offered(terms: Terms) -> Shares {
 }
 
 // A lean crew can cross, and has no partner whom the speaker could do without.
+spec fn has_none_to_spare(crew: Crew, terms: Terms) -> Bool {
+  crew.seats[Int(terms.speaker)]
+    and crews.is_fit(crew, terms.village, terms.needs)
+    and every seat in 0..household_count {
+      not crew.seats[seat]
+        or seat == Int(terms.speaker)
+        or power.is_vital(seat, crew, terms.village, terms.needs)
+    }
+}
+
 fn is_lean(crew: Crew, terms: Terms) -> Bool {
+  claim result == has_none_to_spare(crew, terms)
+
   crew.has(terms.speaker)
     and crew.meets(terms.village, terms.needs)
     and crew.members().all(member => {
@@ -38,30 +59,107 @@ fn is_lean(crew: Crew, terms: Terms) -> Bool {
     })
 }
 
+spec fn wage_bill(crew: Crew, wages: Shares, speaker: Household) -> Int {
+  range_list(0, household_count)
+    .sum(seat => if crew.seats[seat] and seat != Int(speaker) { wages[seat] } else { 0 })
+}
+
+spec fn pays_wages(offer: Offer, wages: Shares, terms: Terms) -> Bool {
+  offer.shares[Int(terms.speaker)] == terms.reward - wage_bill(offer.crew, wages, terms.speaker)
+    and every seat in 0..household_count {
+      seat == Int(terms.speaker)
+        or offer.shares[seat] == if offer.crew.seats[seat] { wages[seat] } else { 0 }
+    }
+}
+
 // Pays each partner its wage and the speaker the rest, or returns none if the wages are too high.
 fn hire(crew: Crew, wages: Shares, terms: Terms) -> Offer? {
+  claim (result is not none) == (wage_bill(crew, wages, terms.speaker) <= terms.reward)
+  claim if result is some(offer) {
+    offer.crew == crew and pays_wages(offer, wages, terms) and offer.shares.sum() == terms.reward
+  }
+
   var shares: Shares = [0; household_count]
-  for partner in crew.without(terms.speaker).members() {
-    shares[Int(partner)] = wages[Int(partner)]
+  for seat, partner in Household.all {
+    if crew.has(partner) and partner != terms.speaker { shares[seat] = wages[seat] }
   }
 
   shares[Int(terms.speaker)] = try Morsels.of(terms.reward - shares.sum())
   Offer { crew, shares }
 }
 
+fn wealth(crew: Crew, game: Game) -> Int {
+  claim never panics
+  claim result == portions_of(crew, game)
+
+  Household.all.sum(household => if crew.has(household) { game.portion(household) } else { 0 })
+}
+
+spec fn portions_of(crew: Crew, game: Game) -> Int {
+  range_list(0, household_count).sum(seat => if crew.seats[seat] { game.portions[seat] } else { 0 })
+}
+
+// The speaker pays less for the first crew, or pays the same and it's no richer.
+spec fn is_as_good(first: Crew, second: Crew, wages: Shares, game: Game) -> Bool {
+  saving = wage_bill(second, wages, game.speaker) - wage_bill(first, wages, game.speaker)
+  saving > 0 or (saving == 0 and portions_of(first, game) <= portions_of(second, game))
+}
+
 // Lists the lean crews at these wages, best for the speaker first. Where it would keep the same, it
 // would rather feed the poor than its rivals.
 pub fn choices(game: Game, wages: Shares) -> List<Offer> {
+  require not game.is_home()
+  claim every offer in result {
+    offers.is_sound(offer, game.terms())
+      and pays_wages(offer, wages, game.terms())
+      and has_none_to_spare(offer.crew, game.terms())
+  }
+
+  // No lean crew that the speaker can afford is left out.
+  claim every crew: Crew {
+    if has_none_to_spare(crew, game.terms())
+        and wage_bill(crew, wages, game.speaker) <= game.reward {
+      any offer in result { offer.crew == crew }
+    }
+  }
+
+  claim every later in 0..result.size {
+    every earlier in 0..later {
+      is_as_good(result[earlier].crew, result[later].crew, wages, game)
+    }
+  }
+
   terms = game.terms()
-  all_crews
-    .filter(crew => is_lean(crew, terms))
-    .filter_map(crew => hire(crew, wages, terms))
-    .sorted_by(offer => {
-      (-offer.share(terms.speaker), offer.crew.members().sum(member => game.portion(member)))
-    })
+  lean = all_crews.filter(crew => is_lean(crew, terms))
+  prove every crew: Crew {
+    if has_none_to_spare(crew, terms) { lean.has(crew) }
+  } by {
+    crews.is_listed_once(crew)
+  }
+
+  affordable = lean.filter_map(crew => hire(crew, wages, terms))
+  prove every crew in lean {
+    if wage_bill(crew, wages, game.speaker) <= game.reward {
+      any offer in affordable { offer.crew == crew }
+    }
+  }
+
+  affordable.sorted_by(offer => (-offer.share(terms.speaker), wealth(offer.crew, game)))
 }
 
 pub fn computer_offer(game: Game) -> Offer {
+  require not game.is_home()
+  claim never panics
+  claim offers.is_sound(result, game.terms())
+
+  // No lean crew would leave the speaker more, or as much and be poorer.
+  claim every crew: Crew {
+    if has_none_to_spare(crew, game.terms()) {
+      is_as_good(result.crew, crew, wages_offered(game.terms()), game)
+    }
+  }
+
+  proof has_a_lean_crew(game.terms())
   choices(game, wages_offered(game.terms())).first()
     else panic("every household has a crew on every stretch, and every price can be paid")
 }
@@ -69,6 +167,22 @@ pub fn computer_offer(game: Game) -> Offer {
 // Returns the offer that the speaker would make instead of `planned`, if the player would haul for
 // `bid`. It only changes its mind if it would keep more.
 pub fn offer_after_bid(game: Game, planned: Offer, bid: Morsels) -> Offer? {
+  require not game.is_home() and game.speaker != :you
+  claim if result is some(better) {
+    offers.is_sound(better, game.terms())
+      and better.crew.has(:you)
+      and better.share(:you) == bid
+      and better.share(game.speaker) > planned.share(game.speaker)
+  }
+
+  // A bid is only turned down if no lean crew with the player in it would leave the speaker more.
+  claim every crew: Crew {
+    if result is none and crew.has(:you) and has_none_to_spare(crew, game.terms()) {
+      others = wage_bill(crew.without(:you), wages_offered(game.terms()), game.speaker)
+      game.reward - others - bid <= planned.share(game.speaker)
+    }
+  }
+
   var wages = wages_offered(game.terms())
   wages[Int(Household.you)] = bid
   choices(game, wages).first_where(offer => {

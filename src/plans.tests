@@ -16,6 +16,18 @@ test "a speaker whom nobody needs still joins its own crew" {
     == Crew.of([:acorn, :bramble, :clover, :dewdrop, :ember])
 }
 
+test "between equal crews, a speaker hires the poorest" {
+  // Everyone hauls the first stretch, and one earns a morsel less than the others.
+  poorest: Household = each(:you, :acorn, :bramble, :ember)
+  var shares: Shares = [10, 10, 10, 11, 10, 10]
+  shares[Int(poorest)] = 9
+  var game = sample_game(:bramble)
+  expect game.put(Offer { crew: Crew.of(Household.all), shares }, true) == :hauled
+
+  // On the bridge Clover takes Dewdrop, who is cheap, and any one of those four, who ask the same.
+  expect computer_offer(game).crew == Crew.of([:clover, :dewdrop, poorest])
+}
+
 test "only lean crews are worth listing" {
   game = sample_game(:you)
   expect choices(game, asking_prices(game.terms())).map(offer => offer.crew.size())
