@@ -28,7 +28,15 @@ fn parse_share(word: Str) -> Morsels {
   Morsels.of(number) else fail Typo.bad_share
 }
 
+pub spec fn names_each_once(hires: [Hire]) -> Bool {
+  every later in 0..hires.size {
+    every earlier in 0..later { hires[earlier].household != hires[later].household }
+  }
+}
+
 fn parse_hires(words: [Str]) -> List<Hire> {
+  claim if succeeds { names_each_once(result) }
+
   var hires = List<Hire>()
   for word in words {
     if word[0].is_letter() {
@@ -47,6 +55,8 @@ fn parse_hires(words: [Str]) -> List<Hire> {
 }
 
 pub fn parse(line: Str) -> Command {
+  claim if succeeds and result is :offer(hires) { names_each_once(hires) }
+
   plain = line.lower_ascii().replace(",", " ")
   words = plain.words().list()
   match words {

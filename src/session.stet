@@ -1,20 +1,38 @@
 // The conversation with the player: it takes a line and returns the reply, and uses no ports.
 import ./commands { Command, Hire, Page, Typo }
 import ./crews { Crew }
-import ./game { Game, asking_price }
+import ./game { Entry, Game, asking_price }
 import ./help
 import ./offers { Offer, Terms }
 import ./plans
 import ./road { Morsels }
 import ./view
-import ./village { household_count }
+import ./village { Household, household_count }
 
 // What the game is waiting for.
 type Turn = your_offer | your_answer(Offer) | your_bid(Offer) | finished
 
 pub type Session { game: Game, turn: Turn, unread: List<Text> }
+  // The player is only asked a question that fits the game as it stands.
+  claim match @turn {
+    :your_offer => not @game.is_over() and @game.speaker == :you
+    :your_answer(offer) => is_on_the_table(offer, @game) and offer.crew.has(:you)
+    :your_bid(offer) => is_on_the_table(offer, @game) and not offer.crew.has(:you)
+    :finished => true
+  }
+
+spec fn is_on_the_table(offer: Offer, game: Game) -> Bool {
+  not game.is_over() and game.speaker != :you and offers.is_sound(offer, game.terms())
+}
+
+// No offer from `start` on has the player in its crew.
+spec fn goes_on_without_you(log: [Entry], start: Int) -> Bool {
+  0 <= start <= log.size and every at in start..log.size { not log[at].offer.crew.has(:you) }
+}
 
 pub fn Session.new(take game: Game) -> Session {
+  claim goes_on_without_you(result.game.log, (old game).log.size)
+
   var session = Session { game, turn: :finished, unread: [] }
   session.announce_stretch()
   session.advance()
@@ -25,6 +43,8 @@ pub fn Session.is_finished(self) -> Bool { @turn is :finished }
 
 // Returns all that has been said since the last call, and then the prompt.
 pub fn Session.take_output(edit self) -> Text {
+  claim identical(@game, old @game) and @turn == old @turn
+
   if @prompt() is some(prompt) { @say(prompt) }
   replace(edit @unread, []).join("\n")
 }
@@ -48,7 +68,14 @@ fn Session.announce_stretch(edit self) { @say("\n{view.arrival(@game)}\n{view.pr
 
 // Lets the computer households bargain until the player has something to decide.
 fn Session.advance(edit self) {
+  claim (old @game.log).is_prefix_of(@game.log)
+  claim goes_on_without_you(@game.log, old @game.log.size)
+  claim @is_finished() == @game.is_over()
+
   while not @game.is_over() {
+    invariant (old @game.log).is_prefix_of(@game.log)
+    invariant goes_on_without_you(@game.log, old @game.log.size)
+
     if @game.speaker == :you {
       // The prices fall with the reward, so the table at the start of the stretch may be stale.
       if @game.reward < @game.stretch().place.reward { @say("\n{view.prices(@game)}\n") }
@@ -76,7 +103,22 @@ fn Session.advance(edit self) {
   @finish()
 }
 
+spec fn is_refused_by_you(entry: Entry) -> Bool {
+  entry.outcome is :refused(refusal) and refusal.refusers.has(:you)
+}
+
+spec fn records(entry: Entry, speaker: Household, offer: Offer, you_agree: Bool) -> Bool {
+  entry.speaker == speaker
+    and entry.offer == offer
+    and is_refused_by_you(entry) == (offer.crew.has(:you) and speaker != :you and not you_agree)
+}
+
 fn Session.settle(edit self, offer: Offer, you_agree: Bool) {
+  proved require not @game.is_over() and offers.is_sound(offer, @game.terms())
+  claim @game.log.size == old @game.log.size + 1 and (old @game.log).is_prefix_of(@game.log)
+  claim records(@game.log[old @game.log.size], old @game.speaker, offer, you_agree)
+
+  @turn = :finished  // Nothing is being asked now, until `advance` finds the next question.
   outcome = @game.put(offer, you_agree) catch flaw { panic("an offer was unsound: {flaw}") }
   @say(view.outcome(@game))
   if outcome is :hauled and not @game.is_over() { @announce_stretch() }
@@ -84,8 +126,32 @@ fn Session.settle(edit self, offer: Offer, you_agree: Bool) {
 
 // The player always hauls, and keeps what's left unless the line gives the player's share too.
 fn draft(hires: [Hire], terms: Terms) -> Offer {
+  proved require terms.speaker == :you and commands.names_each_once(hires)
+  claim every household: Household {
+    result.crew.has(household)
+      == (household == :you or hires.any(hire => hire.household == household))
+  }
+
+  claim every hire in hires {
+    if hire.share is some(share) {
+      result.share(hire.household) == share
+    } else {
+      hire.household == :you or result.share(hire.household) == asking_price(terms, hire.household)
+    }
+  }
+
   var offer = Offer { crew: Crew.of([:you]), shares: [0; household_count] }
-  for hire in hires {
+  for at, hire in hires {
+    invariant every household: Household {
+      offer.crew.has(household)
+        == (household == :you or hires[..at].any(done => done.household == household))
+    }
+
+    invariant every done in hires[..at] {
+      done.household == :you
+        or offer.share(done.household) == (done.share else asking_price(terms, done.household))
+    }
+
     offer.crew.seats[Int(hire.household)] = true
     if hire.household != :you {
       offer.shares[Int(hire.household)] = hire.share else asking_price(terms, hire.household)
@@ -100,6 +166,8 @@ fn draft(hires: [Hire], terms: Terms) -> Offer {
 }
 
 fn Session.propose(edit self, hires: [Hire]) {
+  proved require @turn is :your_offer and commands.names_each_once(hires)
+
   terms = @game.terms()
   offer = draft(hires, terms)
   if offer.flaw(terms) is some(flaw) {
@@ -114,6 +182,8 @@ fn Session.propose(edit self, hires: [Hire]) {
 
 // The player gets one try, or the best bid could be found by counting down.
 fn Session.undercut(edit self, planned: Offer, bid: Morsels) {
+  proved require @turn == :your_bid(planned)
+
   if plans.offer_after_bid(@game, planned, bid) is some(better) {
     @say("{@game.speaker.title} counts on six fingers, and thinks again.")
     @say(view.proposal(better, @game.terms()))
@@ -142,12 +212,50 @@ fn Session.page(self, page: Page) -> Text {
 }
 
 pub fn Session.finish(edit self) {
+  claim identical(@game, old @game) and @is_finished()
+
   @say("\n{view.ending(@game)}")
   @turn = :finished
 }
 
+// This line, typed in answer to this question, is the player's consent to haul on these terms.
+spec fn consents(command: Command, asked: Session, offer: Offer) -> Bool {
+  match (command, asked.turn) {
+    (:yes, :your_answer(shown)) => offer == shown
+    (:bid(bid), :your_bid(_)) => offer.share(:you) == bid
+    (:offer(hires), :your_offer) => offer == draft(hires, asked.game.terms())
+    else => false
+  }
+}
+
 pub fn Session.hear(edit self, line: Str) {
   require not @is_finished()
+  spec asked = old self
+  spec next = asked.game.log.size
+
+  // The player never hauls without agreeing, and one line agrees to one offer at most.
+  claim every at in next..@game.log.size {
+    entry = @game.log[at]
+    if entry.outcome is :hauled and entry.offer.crew.has(:you) {
+      at == next and commands.parse(line) returns typed and consents(typed, asked, entry.offer)
+    }
+  }
+
+  // An answer is acted on at once: the offer that was shown is put, with that answer.
+  claim if asked.turn is :your_answer(shown)
+      and commands.parse(line) returns typed
+      and typed is :yes | :no {
+    next < @game.log.size and records(@game.log[next], asked.game.speaker, shown, typed == :yes)
+  }
+
+  // The player is down as refusing an offer only after saying no to it.
+  claim every at in next..@game.log.size {
+    if is_refused_by_you(@game.log[at]) {
+      at == next
+        and commands.parse(line) returns :no
+        and asked.turn == :your_answer(@game.log[at].offer)
+    }
+  }
 
   command: Command = commands.parse(line) catch typo {
     @say(typo.message)
