@@ -55,6 +55,7 @@ fn parse_hires(words: [Str]) -> List<Hire> {
 }
 
 pub fn parse(line: Str) -> Command {
+  claim never panics
   claim if succeeds and result is :offer(hires) { names_each_once(hires) }
 
   plain = line.lower_ascii().replace(",", " ")

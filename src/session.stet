@@ -228,10 +228,30 @@ spec fn consents(command: Command, asked: Session, offer: Offer) -> Bool {
   }
 }
 
+// This command answers the question that was asked, within the rules.
+spec fn is_a_move(command: Command, asked: Session) -> Bool {
+  match (command, asked.turn) {
+    (:offer(hires), :your_offer) => commands.names_each_once(hires)
+      and offers.is_sound(draft(hires, asked.game.terms()), asked.game.terms())
+    (:yes | :no, :your_answer(_)) | (:no, :your_bid(_)) => true
+    (:bid(bid), :your_bid(_)) => bid <= asked.game.reward
+    else => false
+  }
+}
+
 pub fn Session.hear(edit self, line: Str) {
   require not @is_finished()
   spec asked = old self
   spec next = asked.game.log.size
+
+  // A move is always played. Any other line but `quit` leaves the game, its dice and the question
+  // just as they were.
+  claim if commands.parse(line) returns typed and is_a_move(typed, asked) {
+    @game.log.size > next and @is_finished() == @game.is_over()
+  } else {
+    identical(@game, asked.game)
+      and @turn == if commands.parse(line) returns :quit { :finished } else { asked.turn }
+  }
 
   // The player never hauls without agreeing, and one line agrees to one offer at most.
   claim every at in next..@game.log.size {

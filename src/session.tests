@@ -1,3 +1,4 @@
+import random
 import ./samples { all_hands_game, offer_of, sample_game }
 import ./village
 
@@ -182,4 +183,75 @@ test "whatever the player types, the log keeps the rules" (seed: u64, moves: Lis
   }
 
   audit(session.game)
+}
+
+// Picks a move that the rules allow, so that a test can play a game to its end. It often haggles or
+// refuses, to bring the birds.
+fn Session.any_move(self, edit rng: random.Rng) -> Move {
+  match @turn {
+    :your_offer => {
+      offer = rng.choice(plans.choices(@game, plans.asking_prices(@game.terms())))
+        else panic("there's a crew")
+      var hires = List<(Household, SmallShare?)>()
+      for partner in offer.crew.without(:you).members() {
+        hires.push((partner, SmallShare.of(offer.share(partner) - rng.below(3))))
+      }
+
+      :offer(hires)
+    }
+    :your_answer(_) => if rng.below(3) == 0 { :no } else { :yes }
+    :your_bid(_) => if rng.below(3) == 0 {
+      :no
+    } else {
+      :bid(rng.between(0, min(@game.reward, 20)))
+    }
+    :finished => panic("the game is over")
+  }
+}
+
+// Lists lines that are wrong at this point in the game.
+fn Session.mistakes(self) -> List<Text> {
+  too_much = @game.reward + 1
+  always: List<Text> = [
+    "",
+    "yse",
+    "yes no",
+    "no thanks",
+    "quit now",
+    "bid",
+    "bid x",
+    "bid -1",
+    "bid 1.5",
+    "bid 1 2",
+    "bid {too_much}",
+    "bid 1001",
+    "offer zinnia",
+    "offer a a",
+    "offer 3",
+    "offer a 1 2",
+    "offer a b c d e {too_much}",
+    "offer me {too_much} a b c d e",
+  ]
+
+  out_of_turn: List<Text> = match @turn {
+    :your_offer => ["yes", "no", "bid 0", "offer me 0 a 0 b 0 c 0 d 0 e 0"]
+    :your_answer(_) => ["bid 0", "offer a b c d e"]
+    else => ["yes", "offer a b c d e"]
+  }
+
+  always + out_of_turn + Page.all.map(page => "{page.name}")
+}
+
+test "mistakes and pages at every question leave a whole game as it would have been" (seed: u64) {
+  var careful = Session.new(Game.new(seed)), clumsy = Session.new(Game.new(seed))
+  var rng = random.new(seed), screen = careful.take_output()
+  _ = clumsy.take_output()
+  while not careful.is_finished() {
+    question = screen.lines().last() else panic("there's a prompt")
+    for mistake in careful.mistakes() { expect clumsy.reply_to(mistake).lines().last() == question }
+
+    line = careful.any_move(edit rng).line()
+    screen = careful.reply_to(line)
+    expect clumsy.reply_to(line) == screen
+  }
 }
