@@ -1,5 +1,7 @@
 expect parse("  YES ") == :yes
 expect parse("refuse") == :no
+expect parse(each("yes", "y", "accept")) == :yes
+expect parse(each("no", "n", "No")) == :no
 expect parse("bid 12") == :bid(12)
 expect parse("bid") fails :bad_share
 expect parse("") == :nothing
@@ -27,4 +29,21 @@ expect parse("offer acorn 3 4") fails :stray_share
 
 test "no line makes the reader panic" (start: Bool, line: Text) {
   _ = parse(if start { "offer {line}" } else { line }) catch _ { return }
+}
+
+test "a bid or an offer is read as it was typed" (bid: Morsels, hires: List<Hire>, is_short: Bool) {
+  expect parse("bid {bid}") == :bid(bid)
+
+  var line = "offer"
+  for hire in hires {
+    name = hire.household.name
+    line.add(" {if is_short { name[..1] } else { name }}")
+    if hire.share is some(share) { line.add(" {share}") }
+  }
+
+  if Set.of(hires.map(hire => hire.household)).size == hires.size {
+    expect parse(line) == :offer(hires)
+  } else {
+    expect parse(line) fails :named_twice
+  }
 }

@@ -1,4 +1,5 @@
 import random
+import ./model { model_counts }
 import ./road
 import ./samples { sample_village }
 
@@ -22,19 +23,6 @@ test "crews that don't fit on the bridge aren't counted" {
   power = Power.count(sample_village, Needs { least: [0, 0, 15], room: 3 })
   expect power.counts == [3, 3, 3, 6, 0, 3]
   expect power.asking_price(:clover, 120) == 40
-}
-
-// The model lists crews as lists of seats, and calls none of the game's rules.
-fn model_counts(village: Village, needs: Needs) -> List<Int> {
-  var groups: List<List<Int>> = [[]]
-  for seat in 0..6 { groups += groups.map(group => group + [seat]) }
-  able = groups.filter(
-    group => group.size <= needs.room and [0, 1, 2].all(skill => {
-      group.sum(seat => village.strengths[seat][skill]) >= needs.least[skill]
-    })
-  )
-
-  List.filled_by(6, seat => able.count(group => not able.has(group.filter(other => other != seat))))
 }
 
 test "the counts match a plain model on every stretch" (village: Village, seed: u64) {

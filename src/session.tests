@@ -1,4 +1,5 @@
 import random
+import ./model { model_prices }
 import ./samples { all_hands_game, offer_of, sample_game }
 import ./village
 
@@ -162,6 +163,15 @@ fn audit(game: Game) {
       }
       :refused(refusal) => {
         expect refusal.pecked > 0
+
+        // Only a partner can refuse, and a computer household only below its price.
+        prices = model_prices(game.village, entry.stretch.needs, reward)
+        expect refusal.refusers.size() > 0
+        for refuser in refusal.refusers.members() {
+          expect entry.offer.crew.has(refuser) and refuser != entry.speaker
+          expect refuser == :you or entry.offer.share(refuser) < prices[Int(refuser)]
+        }
+
         reward -= refusal.pecked
       }
     }
@@ -170,17 +180,51 @@ fn audit(game: Game) {
   expect (game.portions, game.crossed, game.reward) == (portions, at, reward)
 }
 
+// Types a line, and checks the player's part in each offer that this settles. It goes by the
+// question on the screen, and not by the session's own record of it.
+fn Session.type_and_check(edit self, line: Str) {
+  question = @take_output()
+  logged = @game.log.size
+  _ = @reply_to(line)
+  for at, entry in @game.log[logged..] {
+    if not entry.offer.crew.has(:you) { continue }
+    expect at == 0
+    typed = commands.parse(line) catch _ { panic("a typing mistake settled an offer") }
+    share = entry.offer.share(:you)
+    match typed {
+      :yes | :no => expect question.starts_with("> Will you haul for {share}?")
+      :bid(bid) => expect question.starts_with("> You're left out.") and share == bid
+      :offer(hires) => {
+        expect question.starts_with("> Your turn") and entry.speaker == :you
+        expect entry.offer.crew == Crew.of(hires.map(hire => hire.household) + [:you])
+        for hire in hires {
+          if hire.share is some(promised) { expect entry.offer.share(hire.household) == promised }
+        }
+      }
+      else => panic("`{line}` put the player in a crew")
+    }
+
+    you_refused = entry.outcome is :refused(refusal) and refusal.refusers.has(:you)
+    expect you_refused == (typed == :no)
+  }
+}
+
 test "whatever the player types, the log keeps the rules" (seed: u64, moves: List<Move>) {
   var session = Session.new(Game.new(seed))
+  _ = session.take_output()
   for move in moves {
     if session.is_finished() { break }
-    _ = session.reply_to(move.line())
+    session.type_and_check(move.line())
 
     // Random offers are seldom sound, so hire the best crew to keep the game moving.
     if session.turn is :your_offer and move is :yes {
-      _ = session.reply_to(session.page(:crews).lines()[1].cut(':').1 else "")
+      session.type_and_check(session.page(:crews).lines()[1].cut(':').1 else "")
     }
   }
+
+  // The moves seldom get far down the road, so play on to the end.
+  var rng = random.new(seed)
+  while not session.is_finished() { session.type_and_check(session.any_move(edit rng).line()) }
 
   audit(session.game)
 }
