@@ -1,5 +1,5 @@
 import random
-import ./model { model_prices }
+import ./model { model_counts, model_prices }
 import ./samples { all_hands_game, offer_of, sample_game }
 import ./village
 
@@ -298,4 +298,46 @@ test "mistakes and pages at every question leave a whole game as it would have b
     screen = careful.reply_to(line)
     expect clumsy.reply_to(line) == screen
   }
+}
+
+// Returns the numbers under "vital", "asks" and "has" in a household's row of the table.
+fn row_in(table: Str, household: Household) -> List<Int> {
+  row = table.lines().first_where(line => line.starts_with("  {household.title} "))
+    else panic("each has a row")
+  numbers = row.words().filter_map(word => word.trim_suffix("x").to_int())
+  copy numbers.last_items(3)
+}
+
+test "all through a game, the table and the prompt show the model's prices" (seed: u64) {
+  var session = Session.new(Game.new(seed)), rng = random.new(seed), screen = session.take_output()
+  while not session.is_finished() {
+    game = copy session.game
+    counts = model_counts(game.village, game.stretch().needs)
+    prices = model_prices(game.village, game.stretch().needs, game.reward)
+    table = session.reply_to("prices")
+    expect table.starts_with("Reward: {game.reward} morsel")
+    for seat, household in Household.all {
+      expect row_in(table, household) == [counts[seat], prices[seat], game.portions[seat]]
+    }
+
+    match session.turn {
+      :your_answer(_) => expect screen.contains("Your asking price is {prices[0]}.")
+      // The player never has to make an offer from a table that the birds have made stale.
+      :your_offer => expect screen.ends_with(table.replace("\n>", "\n\n>"))
+      else => {}
+    }
+
+    screen = session.reply_to(session.any_move(edit rng).line())
+  }
+}
+
+test "after a peck, proud Acorn takes the price that's shown, and not a morsel less" {
+  var session = Session.new(all_hands_game(:ember))
+  screen = session.reply_to("no")
+  expect screen.contains("12 morsels gone, 48 left")
+  price = row_in(session.reply_to("prices"), :acorn)[1]
+  expect price == 8
+
+  (share, answer) = each((price, "Agreed!"), (price - 1, "Acorn refuses."))
+  expect session.reply_to("offer a {share} b c d e").lines()[1].starts_with(answer)
 }

@@ -1,7 +1,7 @@
 // Turns the game into the lines that the player reads. No text here ends with a line break.
 import unicode { Align }
 import ./crews { Crew, Needs }
-import ./game { Entry, Game }
+import ./game { Entry, Game, asking_price }
 import ./offers { Flaw, Offer, Terms }
 import ./power { Power }
 import ./road { Stretch }
@@ -82,6 +82,26 @@ fn speaking_order(first: Household) -> Text {
   order.map(household => household.title).join(", ")
 }
 
+// The row ends with the household's count, its price, its portion and its temper.
+fn price_row(household: Household, game: Game, counted: Power, skills: [Skill]) -> List<Text> {
+  require not game.is_home()
+  proved require every seat in 0..household_count {
+    counted.counts[seat] == power.times_vital(seat, game.village, game.road[game.crossed].needs)
+  }
+
+  // The price that's shown is the one that the household goes by.
+  claim result.size == skills.size + 5 and result[0] == household.title
+  claim result[skills.size + 2] == "{asking_price(game.terms(), household)}"
+
+  var row: List<Text> = [household.title]
+  for skill in skills { row.push("{game.village.strength(household, skill)}") }
+  row.push("{counted.of(household)}x")
+  row.push("{counted.asking_price(household, game.reward)}")
+  row.push("{game.portion(household)}")
+  row.push(temper_of(household).description)
+  row
+}
+
 pub fn prices(game: Game) -> Text {
   terms = game.terms()
   counted = Power.count(terms.village, terms.needs)
@@ -91,15 +111,7 @@ pub fn prices(game: Game) -> Text {
   heading.extend(["vital", "asks", "has"])
 
   var rows: List<List<Text>> = [heading]
-  for household in Household.all {
-    var row: List<Text> = [household.title]
-    for skill in skills { row.push("{terms.village.strength(household, skill)}") }
-    row.push("{counted.of(household)}x")
-    row.push("{counted.asking_price(household, terms.reward)}")
-    row.push("{game.portion(household)}")
-    row.push(temper_of(household).description)
-    rows.push(row)
-  }
+  for household in Household.all { rows.push(price_row(household, game, counted, skills)) }
 
   lines: List<Text> = [
     "Reward: {morsels(terms.reward)}. Needs {needs_text(terms.needs)}.",
