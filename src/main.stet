@@ -13,6 +13,8 @@ data Options {
 Options is cli.Cli { seed as "--seed N" }
 
 fn play(seed: u64) {
+  claim never panics
+
   Console.print("SHARES OF THE CRUMB (seed {seed})\n\n{help.welcome}")
   var session = Session.new(Game.new(seed))
   var input = io.stdin()

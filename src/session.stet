@@ -31,6 +31,9 @@ spec fn goes_on_without_you(log: [Entry], start: Int) -> Bool {
 }
 
 pub fn Session.new(take game: Game) -> Session {
+  proved require not game.is_home()
+  claim never panics
+  claim terminates
   claim goes_on_without_you(result.game.log, (old game).log.size)
 
   var session = Session { game, turn: :finished, unread: [] }
@@ -43,6 +46,7 @@ pub fn Session.is_finished(self) -> Bool { @turn is :finished }
 
 // Returns all that has been said since the last call, and then the prompt.
 pub fn Session.take_output(edit self) -> Text {
+  claim never panics
   claim identical(@game, old @game) and @turn == old @turn
 
   if @prompt() is some(prompt) { @say(prompt) }
@@ -68,11 +72,13 @@ fn Session.announce_stretch(edit self) { @say("\n{view.arrival(@game)}\n{view.pr
 
 // Lets the computer households bargain until the player has something to decide.
 fn Session.advance(edit self) {
+  claim terminates
   claim (old @game.log).is_prefix_of(@game.log)
   claim goes_on_without_you(@game.log, old @game.log.size)
   claim @is_finished() == @game.is_over()
 
   while not @game.is_over() {
+    decreases (@game.road.size - @game.crossed, @game.reward)
     invariant (old @game.log).is_prefix_of(@game.log)
     invariant goes_on_without_you(@game.log, old @game.log.size)
 
@@ -117,6 +123,9 @@ fn Session.settle(edit self, offer: Offer, you_agree: Bool) {
   proved require not @game.is_over() and offers.is_sound(offer, @game.terms())
   claim @game.log.size == old @game.log.size + 1 and (old @game.log).is_prefix_of(@game.log)
   claim records(@game.log[old @game.log.size], old @game.speaker, offer, you_agree)
+  claim @game.road == old @game.road
+  claim @game.crossed > old @game.crossed
+    or (@game.crossed == old @game.crossed and @game.reward < old @game.reward)
 
   @turn = :finished  // Nothing is being asked now, until `advance` finds the next question.
   outcome = @game.put(offer, you_agree) catch flaw { panic("an offer was unsound: {flaw}") }
@@ -212,6 +221,7 @@ fn Session.page(self, page: Page) -> Text {
 }
 
 pub fn Session.finish(edit self) {
+  claim never panics
   claim identical(@game, old @game) and @is_finished()
 
   @say("\n{view.ending(@game)}")
@@ -241,6 +251,8 @@ spec fn is_a_move(command: Command, asked: Session) -> Bool {
 
 pub fn Session.hear(edit self, line: Str) {
   require not @is_finished()
+  claim never panics
+  claim terminates
   spec asked = old self
   spec next = asked.game.log.size
 
