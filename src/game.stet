@@ -114,6 +114,10 @@ fn poll(offer: Offer, terms: Terms, you_agree: Bool, edit rng: random.Rng) -> Cr
 
   claim if offer.crew.has(:you) and terms.speaker != :you and not you_agree { result.has(:you) }
 
+  claim every household: Household {
+    if must_refuse(household, offer, terms) { result.has(household) }
+  }
+
   var refusers = Crew { seats: [false; household_count] }
   for household in Household.all {
     if not offer.crew.has(household) or household == terms.speaker { continue }
@@ -138,6 +142,15 @@ spec fn may_refuse(household: Household, offer: Offer, terms: Terms, you_agree: 
     } else {
       offer.share(household) < asking_price(terms, household)
     }
+}
+
+// A computer partner is offered less than its temper could ever let it take.
+spec fn must_refuse(household: Household, offer: Offer, terms: Terms) -> Bool {
+  price = asking_price(terms, household)
+  offer.crew.has(household)
+    and household != terms.speaker
+    and household != :you
+    and 100 * (price - offer.share(household)) > price * temper_of(household).give
 }
 
 // Puts the speaker's offer to its crew, and passes the word to the next household. `you_agree` is
@@ -183,6 +196,11 @@ pub fn Game.put(edit self, offer: Offer, you_agree: Bool) -> Outcome {
     refusal.refusers.size() > 0 and every household: Household {
       if refusal.refusers.has(household) { may_refuse(household, offer, terms, you_agree) }
     }
+  }
+
+  // The households hold out: none hauls for less than its temper allows.
+  claim if succeeds and result is :hauled {
+    every household: Household { not must_refuse(household, offer, terms) }
   }
 
   // The log names the player among those who refused whenever the player was asked and said no.

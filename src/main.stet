@@ -5,6 +5,9 @@ import ./game { Game }
 import ./help
 import ./session { Session }
 
+// These two are proved never to make the player haul without agreeing, so nothing else may play.
+claim never uses Game.put except [Session.new, Session.hear]
+
 // A bargaining game about hauling an enormous crumb.
 data Options {
   seed: u64?,  // play the same village and road again

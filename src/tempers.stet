@@ -30,6 +30,9 @@ fn Temper.most_forgone(self, price: Morsels) -> Morsels { price * @give / 100 }
 pub fn Temper.accepts(self, share: Morsels, price: Morsels, edit rng: random.Rng) -> Bool {
   claim if share >= price { result }
 
+  // It never lets go of more than its give, so a proud household takes nothing below its price.
+  claim if result { 100 * (price - share) <= price * @give }
+
   // With the better of two draws, the risk grows with the square of the shortfall. So shaving a
   // morsel or two is a fair bet, and greed isn't.
   choices = @most_forgone(price) + 1
@@ -40,6 +43,9 @@ pub fn Temper.accepts(self, share: Morsels, price: Morsels, edit rng: random.Rng
 // Returns what a household of this temper offers to a partner who asks for `price`.
 pub fn Temper.wage_for(self, partner: Temper, price: Morsels) -> Morsels {
   claim result <= price
+
+  // It's a wage that the partner might take.
+  claim 100 * (price - result) <= price * partner.give
 
   price - partner.most_forgone(price) * @squeeze / 100
 }
