@@ -9,6 +9,44 @@ def shares_in(line):
     return {name: int(share) for name, share in re.findall(r"([A-Z][a-z]+) (\d+)", line)}
 
 
+def names_in(text):
+    return {name.title() for name in re.findall(r"\w+", text)} - {"And"}
+
+
+def audit_log(lines):
+    """The closing log has to list just the offers that were settled in play, and their fates."""
+    start, end = lines.index("THE LOG"), lines.index("FINAL PORTIONS")
+    played, logged = [], []
+    for line in lines[:start]:
+        if found := re.search(r" of 9: (.*)", line):
+            place = found[1]
+        elif re.match(r"\w+ offers?: ", line):
+            offer = line.split(" (")[0]
+        elif line.startswith("Agreed!"):
+            played.append((place, offer, set(), 0))
+        elif found := re.match(r"(.*) refuses?\. .*: (\d+) morsels? gone", line):
+            played.append((place, offer, names_in(found[1]), int(found[2])))
+
+    for line in lines[start + 1:end - 1]:
+        if not line.startswith(" "):
+            place = line.split(" (")[0]
+        elif line == "    -> hauled":
+            logged.append((place, offer, set(), 0))
+        elif found := re.match(r"    -> refused by (.*); birds took (\d+)", line):
+            logged.append((place, offer, names_in(found[1]), int(found[2])))
+        else:
+            offer = line.strip()
+
+    assert logged == played, (lines[0], logged, played)
+
+
+def audit_verdict(verdict, portions):
+    most = max(portions.values())
+    found = re.match(r"The crumb is home! (.*) wins? with (\d+) morsels", verdict)
+    assert names_in(found[1]) == {name for name in portions if portions[name] == most}, verdict
+    assert int(found[2]) == most, verdict
+
+
 def play(seed):
     game = subprocess.Popen(
         [os.environ["PROGRAM"], "--seed", str(seed)],
@@ -31,6 +69,7 @@ def play(seed):
         elif line.startswith("> Your turn"):
             reply, best_crew = best_crew or "crews", None
         elif line.startswith("> Will you haul"):
+            assert line.startswith(f"> Will you haul for {shares['You']}?"), (seed, line)
             reply = "no" if len(lines) % 4 == 0 else "yes"
         elif line.startswith("> You're left out"):
             reply = "bid 8"
@@ -47,6 +86,10 @@ def play(seed):
     assert sum(portions.values()) == 800, (seed, portions)
     for name in names[:-1]:
         assert portions[name] == earned.get(name, 0), (seed, name)
+
+    del portions["Birds"]
+    audit_verdict(lines[-1], portions)
+    audit_log(lines)
 
 
 for seed in [*range(100), 2**64 - 1]:
