@@ -17,7 +17,6 @@ pub proof fn is_listed_once(crew: Crew) {
     every j, second in all_crews { i == j or first != second }
   }
 
-  prove all_crews.size == 64
   prove every i in 0..64 { number_of(all_crews[i]) == i }
   prove all_crews[number_of(crew)] == crew
 }

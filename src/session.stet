@@ -151,11 +151,6 @@ fn draft(hires: [Hire], terms: Terms) -> Offer {
 
   var offer = Offer { crew: Crew.of([:you]), shares: [0; household_count] }
   for at, hire in hires {
-    invariant every household: Household {
-      offer.crew.has(household)
-        == (household == :you or hires[..at].any(done => done.household == household))
-    }
-
     invariant every done in hires[..at] {
       done.household == :you
         or offer.share(done.household) == (done.share else asking_price(terms, done.household))

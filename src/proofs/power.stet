@@ -5,6 +5,7 @@ proof fn somebody_is_vital(village: Village, needs: Needs) {
   require crews.is_fair(village, needs)
   claim any seat in 0..household_count { times_vital(seat, village, needs) > 0 }
 
+  // Start from any crew that can cross, such as the player's.
   prove crews.has_a_crew(0, village, needs)
   prove every crew: Crew {
     if crews.is_fit(crew, village, needs) {

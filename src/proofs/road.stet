@@ -41,6 +41,6 @@ proof fn a_trio_can_cross(seat: Int, village: Village, needs: Needs) {
       seats: [trio.has(0), trio.has(1), trio.has(2), trio.has(3), trio.has(4), trio.has(5)],
     }
 
-    prove crew.seats[seat] and crews.is_fit(crew, village, needs) by { cases seat }
+    prove crew.seats[seat] and crews.is_fit(crew, village, needs)
   }
 }
