@@ -103,6 +103,19 @@ test "a bid can be as high as what the birds have left, and no higher" {
   expect session.reply_to("bid 48").starts_with("Clover would gain nothing by that")
 }
 
+test "a player who's left out is asked for a bid just when a bid of 1 would be taken" (seed: u64) {
+  var game = Game.new(seed)
+  while not game.is_over() {
+    planned = plans.computer_offer(game)
+    if not planned.crew.has(:you) {
+      is_asked = Session.new(game).game.log.size == game.log.size
+      expect is_asked == (plans.offer_after_bid(game, planned, 1) is not none)
+    }
+
+    _ = game.put(planned, true)
+  }
+}
+
 test "a player who's in the crew can't bid" {
   var session = Session.new(all_hands_game(:clover))
   expect session.reply_to("bid 3").contains("You can only bid when you're left out of a crew.")
@@ -308,7 +321,7 @@ fn row_in(table: Str, household: Household) -> List<Int> {
   copy numbers.last_items(3)
 }
 
-test "all through a game, the table and the prompt show the model's prices" (seed: u64) {
+test "all through a game, the table, the prompt and the crews show the model's prices" (seed: u64) {
   var session = Session.new(Game.new(seed)), rng = random.new(seed), screen = session.take_output()
   while not session.is_finished() {
     game = copy session.game
@@ -322,8 +335,21 @@ test "all through a game, the table and the prompt show the model's prices" (see
 
     match session.turn {
       :your_answer(_) => expect screen.contains("Your asking price is {prices[0]}.")
-      // The player never has to make an offer from a table that the birds have made stale.
-      :your_offer => expect screen.ends_with(table.replace("\n>", "\n\n>"))
+      :your_offer => {
+        // The player never has to make an offer from a table that the birds have made stale.
+        expect screen.ends_with(table.replace("\n>", "\n\n>"))
+
+        listing = session.reply_to("crews")
+        listed = listing.lines().filter_map(line => line.strip_prefix("  keep"))
+        expect not listed.is_empty()
+        for line in listed {
+          (keep, some(command)) = line.cut(':') else panic("each has a line to type")
+          :offer(hires) = commands.parse(command) else panic("it's an offer")
+          expect hires.all(hire => hire.share == prices[Int(hire.household)])
+          expect keep.trim().to_int()
+            == game.reward - hires.sum(hire => prices[Int(hire.household)])
+        }
+      }
       else => {}
     }
 

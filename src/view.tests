@@ -33,6 +33,17 @@ test "a tie is shared" {
     .contains("Acorn, Bramble, Clover, Dewdrop, Ember and you win with 10 morsels.")
 }
 
+test "the player's rank only counts those who have more, if only by a morsel" {
+  var game = all_hands_game(:you)
+  _ = game.put(Offer { crew: Crew.of(Household.all), shares: [9, 11, 10, 10, 10, 10] }, true)
+  expect verdict(game).ends_with("Acorn wins with 11 morsels. You come last, with 9.")
+
+  game = sample_game(:you)
+  _ = game.put(offer_of([(:you, 30), (:bramble, 15), (:ember, 15)]), true)
+  _ = game.put(offer_of([(:acorn, 60), (:you, 15), (:clover, 45)]), true)
+  expect verdict(game).ends_with("You come second, with 45.")
+}
+
 test "leaving early names no winner" {
   expect ending(sample_game(:you)).ends_with("You wander home, and leave the crumb on the road.")
 }

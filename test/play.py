@@ -55,6 +55,7 @@ def play(seed):
     lines, best_crew, earned = [], None, {}
     for line in game.stdout:
         lines.append(line.rstrip("\n"))
+        assert len(lines) < 10_000, (seed, "the game is going round in circles", lines[-5:])
         reply = None
         if found := re.match(r"Reward: (\d+)|.* gone, (\d+) left", line):
             reward = int(found[1] or found[2])
