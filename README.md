@@ -40,18 +40,53 @@ peck away a fifth of the reward. This is how seed 7 begins:
 | `help`, `quit` | read the rules, or leave |
 
 ## What's proved
+These hold for every seed, and whatever you type.
+
+**Offers**
 - An offer is put to its crew if, and only if, its shares are whole morsels that go only to the crew
   and add up exactly to the reward, and the crew includes the speaker and meets the stretch's needs.
   Any other offer changes nothing.
 - A deal moves the crumb one stretch, and pays each household just what it was promised. A refusal
-  moves nothing, pays nobody and makes the reward smaller.
-- A computer household never refuses an offer at or above its asking price, and a deal only fails
-  if one of the crew refuses. Another household's offer can't make you haul after a no.
-- Given the counts of who is indispensable, each price is in proportion to its count, rounded down,
-  and the reward can pay all six at once. The counting is only tested, against a plain model.
+  moves nothing, pays nobody and gives the birds a fifth, rounded up. Either way, the turn moves on.
 - The portions, what the birds took and what's on offer add up to the rewards of the road so far.
+- The log gains one entry for each offer that's put, with its stretch, speaker, crew, shares and
+  fate, and is never rewritten. Its entries add up to each portion, and to what the birds took.
+  Printing the log is only tested.
+
+**Prices**
+- A household's count is the number of crews, out of all that there are, that can cross with it and
+  couldn't without it. Its price is that part of what the birds have left, rounded down, and the
+  reward can pay all six prices at once.
+- A computer household never refuses an offer at or above its price, and never hauls as a partner
+  for less than its temper allows. A deal only fails if a partner refuses. The odds in between are
+  only tested.
+- The "asks" cell in each row of the table is the price that the household goes by. Laying out the
+  table is only tested, and so are the prices in the prompt and in the list of crews.
+
+**Your answers.** These start from the command that your line was read as. Reading it is only
+tested, and so is that the screen shows the offer that you're answering.
+- You haul only after a yes to that very offer, a bid of just that share, or an offer of your own.
+  One line agrees to one offer at most.
+- Your own offer has just the households that you named, at the shares that you gave, or else at
+  their prices.
+- A no to an offer sinks it, and you're never down as refusing one otherwise.
+- A move that fits the question and the rules is always played. Any other line but `quit` leaves the
+  game, its dice and the question as they were. That includes a bid above the reward.
+
+**The computer households**
+- Every household has a crew on every stretch, so a computer speaker always has an offer to make,
+  and it keeps the rules.
+- Of the crews with no partner to spare, a speaker hires the cheapest at its wages, and between
+  equals the poorest. A wage is never above the partner's price. How far below is only tested.
+- A speaker finds a better offer for your bid if, and only if, such a crew with you in it would leave
+  it more. That it then makes this offer is only tested.
+
+**No game panics,** and the households' bargaining always comes to a question for you, or to the
+end. This assumes that memory doesn't run out, and that reading and printing don't panic.
 
 ## What's only tested
-Reading your commands and passing them on, all that's printed (including the log), the odds below
-an asking price, the computers' choice of crews, bids, and that every household has a crew on every
-stretch. The computers' own offers are checked against the rules each time they're put.
+- The printed text. Tests play whole games, and compare the counts and prices on the screen with a
+  plain model. test/play.py plays the built program, and checks the closing log, the portions and
+  the winner against what was said in play.
+- Dealing the strengths, how much each stretch needs, who speaks first, and when you're asked to bid.
+- The command line, passing your lines to the game, and the end of the input.
