@@ -55,8 +55,8 @@ These hold for every seed, and whatever you type.
 
 **Prices**
 - A household's count is the number of crews, out of all that there are, that can cross with it and
-  couldn't without it. Its price is that part of what the birds have left, rounded down, and the
-  reward can pay all six prices at once.
+  couldn't without it. The prices divide what the birds have left in proportion to the counts,
+  rounded down, so the reward can pay all six at once.
 - A computer household never refuses an offer at or above its price, and never hauls as a partner
   for less than its temper allows. A deal only fails if a partner refuses. The odds in between are
   only tested.
@@ -73,13 +73,14 @@ tested, and so is that the screen shows the offer that you're answering.
 - A move that fits the question and the rules is always played. Any other line but `quit` leaves the
   game, its dice and the question as they were. That includes a bid above the reward.
 
-**The computer households**
+**The computer households.** These are about the offers that they work out. That the game then puts
+those very offers is only tested.
 - Every household has a crew on every stretch, so a computer speaker always has an offer to make,
   and it keeps the rules.
 - Of the crews with no partner to spare, a speaker hires the cheapest at its wages, and between
   equals the poorest. A wage is never above the partner's price. How far below is only tested.
 - A speaker finds a better offer for your bid if, and only if, such a crew with you in it would leave
-  it more. That it then makes this offer is only tested.
+  it more.
 
 **No game panics,** and the households' bargaining always comes to a question for you, or to the
 end. This assumes that memory doesn't run out, and that reading and printing don't panic.

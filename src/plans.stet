@@ -151,6 +151,8 @@ pub fn computer_offer(game: Game) -> Offer {
   require not game.is_home()
   claim never panics
   claim offers.is_sound(result, game.terms())
+  claim has_none_to_spare(result.crew, game.terms())
+  claim pays_wages(result, wages_offered(game.terms()), game.terms())
 
   // No lean crew would leave the speaker more, or as much and be poorer.
   claim every crew: Crew {
