@@ -177,6 +177,16 @@ pub fn offer_after_bid(game: Game, planned: Offer, bid: Morsels) -> Offer? {
       and better.share(game.speaker) > planned.share(game.speaker)
   }
 
+  // The speaker's gain comes from the bid alone: the crew is lean, and the others get their wages.
+  claim if result is some(better) {
+    has_none_to_spare(better.crew, game.terms()) and every seat in 0..household_count {
+      not better.crew.seats[seat]
+        or seat == Int(Household.you)
+        or seat == Int(game.speaker)
+        or better.shares[seat] == wages_offered(game.terms())[seat]
+    }
+  }
+
   // A bid is only turned down if no lean crew with the player in it would leave the speaker more.
   claim every crew: Crew {
     if result is none and crew.has(:you) and has_none_to_spare(crew, game.terms()) {
