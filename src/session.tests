@@ -103,6 +103,14 @@ test "a bid can be as high as what the birds have left, and no higher" {
   expect session.reply_to("bid 48").starts_with("Clover would gain nothing by that")
 }
 
+test "a player who could only win a place by hauling for nothing is still asked to bid" {
+  // Dewdrop plans to keep 52 and pay Clover 8. You and Ember, who'd get 7, could replace Clover.
+  var session = Session.new(Game.new(219))
+  expect session.take_output().contains("Dewdrop 52, Clover 8 (wading 11).\n> You're left out.")
+  expect session.reply_to("bid 0").lines()[1]
+    == "Dewdrop offers: Dewdrop 53, You 0, Ember 7 (wading 11)."
+}
+
 test "a player who's left out is asked for a bid just when a bid of 1 would be taken" (seed: u64) {
   var game = Game.new(seed)
   while not game.is_over() {
