@@ -201,3 +201,13 @@ pub fn offer_after_bid(game: Game, planned: Offer, bid: Morsels) -> Offer? {
     offer.crew.has(:you) and offer.share(game.speaker) > planned.share(game.speaker)
   })
 }
+
+// Whatever the player bid, no lean crew with the player in it would leave the speaker more.
+pub spec fn takes_no_bid(game: Game, planned: Offer) -> Bool {
+  not game.is_home() and every crew: Crew {
+    if crew.has(:you) and has_none_to_spare(crew, game.terms()) {
+      others = wage_bill(crew.without(:you), wages_offered(game.terms()), game.speaker)
+      every bid: Morsels { game.reward - others - bid <= planned.share(game.speaker) }
+    }
+  }
+}

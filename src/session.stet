@@ -77,6 +77,9 @@ fn Session.advance(edit self) {
   claim goes_on_without_you(@game.log, old @game.log.size)
   claim @is_finished() == @game.is_over()
 
+  // The player is only passed over, with no chance to bid, if the speaker would take no bid at all.
+  claim before Session.settle(session, offer, _) { plans.takes_no_bid(session.game, offer) }
+
   while not @game.is_over() {
     decreases (@game.road.size - @game.crossed, @game.reward)
     invariant (old @game.log).is_prefix_of(@game.log)

@@ -111,13 +111,17 @@ test "a player who could only win a place by hauling for nothing is still asked 
     == "Dewdrop offers: Dewdrop 53, You 0, Ember 7 (wading 11)."
 }
 
-test "a player who's left out is asked for a bid just when a bid of 1 would be taken" (seed: u64) {
+test "a player who's left out is asked for a bid just when some bid would be taken" (seed: u64) {
   var game = Game.new(seed)
   while not game.is_over() {
     planned = plans.computer_offer(game)
     if not planned.crew.has(:you) {
       is_asked = Session.new(game).game.log.size == game.log.size
-      expect is_asked == (plans.offer_after_bid(game, planned, 1) is not none)
+      could_win_a_place = any bid in 0..=game.reward {
+        plans.offer_after_bid(game, planned, bid) is not none
+      }
+
+      expect is_asked == could_win_a_place
     }
 
     _ = game.put(planned, true)
