@@ -33,7 +33,7 @@
   that leaves it most, and between equals the one whose portions are smallest.
 - A player who's left out gets one bid, which is taken if the speaker would then keep more. A bid
   that isn't taken is no refusal, so the birds get nothing. The player isn't asked if even a bid of
-  1 would fail.
+  0 would fail.
 - A bid above what's left of the reward is a typing mistake, and doesn't use up the one bid.
 - Households that tie for the largest portion all win.
 - `quit`, or the end of the input, prints the log and the portions, names no winner and exits with 0.

@@ -80,7 +80,7 @@ those very offers is only tested.
 - Of the crews with no partner to spare, a speaker hires the cheapest at its wages, and between
   equals the poorest. A wage is never above the partner's price. How far below is only tested.
 - A speaker finds a better offer for your bid if, and only if, such a crew with you in it would leave
-  it more.
+  it more. You're only denied a bid when the speaker would take none, not even 0.
 
 **No game panics,** and the households' bargaining always comes to a question for you, or to the
 end. This assumes that memory doesn't run out, and that reading and printing don't panic.
@@ -89,5 +89,6 @@ end. This assumes that memory doesn't run out, and that reading and printing don
 - The printed text. Tests play whole games, and compare the counts and prices on the screen with a
   plain model. test/play.py plays the built program, and checks the closing log, the portions and
   the winner against what was said in play.
-- Dealing the strengths, how much each stretch needs, who speaks first, and when you're asked to bid.
+- Dealing the strengths, how much each stretch needs, and who speaks first.
+- That you aren't asked for a bid when none would be taken.
 - The command line, passing your lines to the game, and the end of the input.

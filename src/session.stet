@@ -99,8 +99,8 @@ fn Session.advance(edit self) {
       return
     }
 
-    // There's nothing to ask if the speaker wouldn't even pay the player one morsel.
-    if plans.offer_after_bid(@game, offer, 1) is not none {
+    // There's nothing to ask if the speaker wouldn't even take the player for free.
+    if plans.offer_after_bid(@game, offer, 0) is not none {
       @turn = :your_bid(offer)
       return
     }
