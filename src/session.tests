@@ -379,3 +379,12 @@ test "after a peck, proud Acorn takes the price that's shown, and not a morsel l
   (share, answer) = each((price, "Agreed!"), (price - 1, "Acorn refuses."))
   expect session.reply_to("offer a {share} b c d e").lines()[1].starts_with(answer)
 }
+
+test "after a peck, the road shows what's left of this stretch's reward" {
+  var session = sample_session(:you)
+  expect session.reply_to("offer bramble 0 ember 0").contains("12 morsels gone, 48 left.")
+  expect session.reply_to("road").lines()[..2] == [
+    "  Puddle Flats      48 morsels  wading 14",
+    "  The Twig Bridge  120 morsels  balance 12, from at most 3 households",
+  ]
+}
