@@ -388,3 +388,39 @@ test "after a peck, the road shows what's left of this stretch's reward" {
     "  The Twig Bridge  120 morsels  balance 12, from at most 3 households",
   ]
 }
+
+const punctuation = ascii_set(",.")
+
+// Returns the numbers in each line of a page, leaving out the lines that have none.
+fn numbers_in(page: Str) -> List<List<Int>> {
+  page.lines()
+    .map(line => line.words().filter_map(word => word.trim_chars(punctuation).to_int()))
+    .filter(numbers => not numbers.is_empty())
+}
+
+test "all through a game, the pages agree with it, and account for all 800 morsels" (seed: u64) {
+  var session = Session.new(Game.new(seed)), rng = random.new(seed)
+  while not session.is_finished() {
+    game = copy session.game
+    expect numbers_in(session.page(:village))
+      == game.village.strengths.map(strengths => strengths.map(strength => Int(strength)))
+
+    // Each line of the road has a reward, the needs, and any limit on the crew.
+    ahead = numbers_in(session.page(:road))
+    expect ahead.size == game.road.size - game.crossed
+    for at, stretch in game.road[game.crossed..] {
+      expect ahead[at][0] == if at == 0 { game.reward } else { stretch.place.reward }
+      needs = stretch.needs.least.filter(least => least > 0)
+      expect ahead[at][1..] == if stretch.place == :bridge { needs + [3] } else { needs }
+    }
+
+    expect numbers_in(session.page(:prices))[0] == ahead[0]
+
+    // The log ends with the portions and what the birds took. The rest is still on the road.
+    shared_out = numbers_in(session.page(:log)).last() else panic("there's a row of portions")
+    expect shared_out[..6] == game.portions and shared_out[6] == game.pecked
+    expect shared_out.sum() + ahead.sum(numbers => numbers[0]) == 800
+
+    _ = session.reply_to(session.any_move(edit rng).line())
+  }
+}
