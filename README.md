@@ -87,8 +87,8 @@ end. This assumes that memory doesn't run out, and that reading and printing don
 
 ## What's only tested
 - The printed text. Tests play whole games, and compare the counts and prices on the screen with a
-  plain model. test/play.py plays the built program, and checks the closing log, the portions and
-  the winner against what was said in play.
+  plain model, and the strengths, needs and rewards with the game's. test/play.py plays the built
+  program, and checks the closing log, the portions and the winner against what was said in play.
 - Dealing the strengths, how much each stretch needs, and who speaks first.
 - That you aren't asked for a bid when none would be taken.
 - The command line, passing your lines to the game, and the end of the input.

@@ -213,7 +213,7 @@ fn Session.page(self, page: Page) -> Text {
       "You can list your crews when it's your turn to make the offer."
     }
     :village => view.strengths(@game.village)
-    :road => view.road_ahead(@game.road[@game.crossed..])
+    :road => view.road_ahead(@game)
     :log => "{view.log(@game)}\n\n{view.portions(@game)}"
   }
 }

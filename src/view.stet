@@ -4,7 +4,6 @@ import ./crews { Crew, Needs }
 import ./game { Entry, Game, asking_price }
 import ./offers { Flaw, Offer, Terms }
 import ./power { Power }
-import ./road { Stretch }
 import ./tempers { temper_of }
 import ./village { Household, Skill, Village, household_count }
 
@@ -58,15 +57,13 @@ pub fn strengths(village: Village) -> Text {
   columns(rows, 3)
 }
 
-pub fn road_ahead(stretches: [Stretch]) -> Text {
-  rows = stretches.map(stretch => {
-    row: List<Text> = [
-      stretch.place.title,
-      morsels(stretch.place.reward),
-      needs_text(stretch.needs),
-    ]
-    row
-  })
+// Lists the stretches still to cross. The first has only what the birds have left of its reward.
+pub fn road_ahead(game: Game) -> Text {
+  var rows = List<List<Text>>()
+  for at, stretch in game.road[game.crossed..] {
+    reward = if at == 0 { game.reward } else { stretch.place.reward }
+    rows.push([stretch.place.title, morsels(reward), needs_text(stretch.needs)])
+  }
 
   columns(rows, 1)
 }
