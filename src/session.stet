@@ -152,6 +152,13 @@ fn draft(hires: [Hire], terms: Terms) -> Offer {
     }
   }
 
+  // Nobody else gets anything, and a player who gives no share of their own keeps all the rest.
+  claim every household: Household { result.crew.has(household) or result.share(household) == 0 }
+  claim if not hires.any(hire => hire.household == :you and hire.share is not none) {
+    promised = result.shares.sum() - result.share(:you)
+    promised > terms.reward or result.share(:you) == terms.reward - promised
+  }
+
   var offer = Offer { crew: Crew.of([:you]), shares: [0; household_count] }
   for at, hire in hires {
     invariant every done in hires[..at] {
