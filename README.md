@@ -68,8 +68,10 @@ tested, and so is that the screen shows the offer that you're answering.
 - You haul only after a yes to that very offer, a bid of just that share, or an offer of your own.
   One line agrees to one offer at most.
 - Your own offer has just the households that you named, at the shares that you gave, or else at
-  their prices.
+  their prices. Unless you gave your own share too, you keep all the rest.
 - A no to an offer sinks it, and you're never down as refusing one otherwise.
+- If the speaker finds a better offer for your bid, that one is put to its crew. If it doesn't, or
+  you stand aside, the planned one is.
 - A move that fits the question and the rules is always played. Any other line but `quit` leaves the
   game, its dice and the question as they were. That includes a bid above the reward.
 

@@ -285,6 +285,24 @@ pub fn Session.hear(edit self, line: Str) {
     next < @game.log.size and records(@game.log[next], asked.game.speaker, shown, typed == :yes)
   }
 
+  // The player's own offer is put as it was typed, whether or not the crew then agrees.
+  claim if commands.parse(line) returns :offer(hires) and is_a_move(:offer(hires), asked) {
+    next < @game.log.size and @game.log[next].offer == draft(hires, asked.game.terms())
+  }
+
+  // A bid that suits the speaker is taken. After any other bid, or a no, the planned offer stands.
+  claim if asked.turn is :your_bid(planned)
+      and commands.parse(line) returns typed
+      and is_a_move(typed, asked) {
+    next < @game.log.size
+      and @game.log[next].offer
+        == if typed is :bid(bid) {
+          plans.offer_after_bid(asked.game, planned, bid) else planned
+        } else {
+          planned
+        }
+  }
+
   // The player is down as refusing an offer only after saying no to it.
   claim every at in next..@game.log.size {
     if is_refused_by_you(@game.log[at]) {
