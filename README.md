@@ -75,10 +75,9 @@ tested, and so is that the screen shows the offer that you're answering.
 - A move that fits the question and the rules is always played. Any other line but `quit` leaves the
   game, its dice and the question as they were. That includes a bid above the reward.
 
-**The computer households.** These are about the offers that they work out. That the game then puts
-those very offers is only tested.
+**The computer households**
 - Every household has a crew on every stretch, so a computer speaker always has an offer to make,
-  and it keeps the rules.
+  and it keeps the rules. That's the offer that's put, unless your bid changes it.
 - Of the crews with no partner to spare, a speaker hires the cheapest at its wages, and between
   equals the poorest. A wage is never above the partner's price. How far below is only tested.
 - A speaker finds a better offer for your bid if, and only if, such a crew with you in it would leave

@@ -77,6 +77,10 @@ fn Session.advance(edit self) {
   claim goes_on_without_you(@game.log, old @game.log.size)
   claim @is_finished() == @game.is_over()
 
+  // A computer's turn begins with the offer that it worked out, whether or not the player is asked.
+  claim if @turn is :your_answer(offer) | :your_bid(offer) { offer == plans.computer_offer(@game) }
+  claim before Session.settle(session, offer, _) { offer == plans.computer_offer(session.game) }
+
   // The player is only passed over, with no chance to bid, if the speaker would take no bid at all.
   claim before Session.settle(session, offer, _) { plans.takes_no_bid(session.game, offer) }
 
