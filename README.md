@@ -81,7 +81,8 @@ tested, and so is that the screen shows the offer that you're answering.
 - Of the crews with no partner to spare, a speaker hires the cheapest at its wages, and between
   equals the poorest. A wage is never above the partner's price. How far below is only tested.
 - A speaker finds a better offer for your bid if, and only if, such a crew with you in it would leave
-  it more. You're only denied a bid when the speaker would take none, not even 0.
+  it more. It then hires the cheapest of those, though which of two equals isn't proved.
+- You're only denied a bid when the speaker would take none, not even 0.
 
 **No game panics,** and the households' bargaining always comes to a question for you, or to the
 end. This assumes that memory doesn't run out, and that reading and printing don't panic.

@@ -195,9 +195,31 @@ pub fn offer_after_bid(game: Game, planned: Offer, bid: Morsels) -> Offer? {
     }
   }
 
+  // If it's taken, no such crew would leave the speaker more than the one that it hires.
+  claim every crew: Crew {
+    if result is some(better) and crew.has(:you) and has_none_to_spare(crew, game.terms()) {
+      others = wage_bill(crew.without(:you), wages_offered(game.terms()), game.speaker)
+      game.reward - others - bid <= better.share(game.speaker)
+    }
+  }
+
   var wages = wages_offered(game.terms())
   wages[Int(Household.you)] = bid
-  choices(game, wages).first_where(offer => {
+  ranked = choices(game, wages)
+  prove every later in 0..ranked.size {
+    every earlier in 0..later {
+      ranked[earlier].share(game.speaker) >= ranked[later].share(game.speaker)
+    }
+  }
+
+  prove every crew: Crew {
+    keep = game.reward - wage_bill(crew, wages, game.speaker)
+    if has_none_to_spare(crew, game.terms()) and keep >= 0 {
+      any offer in ranked { offer.crew == crew and offer.share(game.speaker) == keep }
+    }
+  }
+
+  ranked.first_where(offer => {
     offer.crew.has(:you) and offer.share(game.speaker) > planned.share(game.speaker)
   })
 }
