@@ -7,6 +7,13 @@
   at the price is always accepted too. One below it is a gamble.
 - **What if the birds eat a whole reward?** No crew has agreed, so the crumb can't move. The game
   ends there, and nobody wins.
+- **May the player refuse an offer above their own asking price?** Yes. The spec says that a
+  household never does, but the player's price is only advice. The alternative is to accept for them.
+- **Should the log show offers that were never put to a crew?** It leaves out one that a speaker
+  drops for the player's bid, and one that's waiting when the player quits. The alternative is to
+  list them as withdrawn.
+- **May one household haul alone?** It may if it's strong enough, as Bramble is on the second
+  stretch of seed 14469. That's about one game in 4,000. The alternative is to raise such a need.
 
 ## Rules that must always hold
 1. Promised shares are whole morsels, go only to the crew, and add up exactly to the reward on offer.
@@ -20,8 +27,8 @@
 
 ## Other rules
 - Each household has 12 points of strength, from 1 to 7 in each of wading, pulling and balance.
-- A stretch needs 50% to 70% of the village's strength in each of its skills, but never so much that
-  a household has no crew to join. The bridge holds at most three households.
+- A stretch needs 50% to 70% of the village's strength in each of its skills, rounded up, but never
+  so much that a household has no crew to join. The bridge holds at most three households.
 - A household is indispensable once for each crew that can cross, but couldn't without it. Prices
   are rounded down, so one can be 0, and they fall with the reward.
 - The speaker has to haul. The turn moves on after every offer, and can't be passed. The player is

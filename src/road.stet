@@ -43,7 +43,7 @@ fn greatest_fair_need(strengths: [Int], room: Int) -> Int {
   rising[0] + rising.last_items(room - 1).sum()
 }
 
-// Needs are measured against the village, so that every stretch calls for a coalition.
+// Needs are measured against the village, so that a stretch nearly always calls for a coalition.
 fn draw_needs(terrain: Terrain, village: Village, edit rng: random.Rng) -> Needs {
   claim crews.is_fair(village, result)
 
