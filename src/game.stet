@@ -1,4 +1,4 @@
-// The state of a journey. Putting an offer to its crew is the only thing that changes it.
+// The state of a journey. It only changes when an offer is put to its crew, or withdrawn.
 import random
 import ./crews { Crew }
 import ./offers { Offer, Terms }
@@ -7,8 +7,11 @@ import ./road { Morsels, Stretch }
 import ./tempers { temper_of }
 import ./village { Household, Village, household_count }
 
-pub type Outcome = hauled | refused(Refusal)
+pub type Outcome = hauled | refused(Refusal) | withdrawn(Counteroffer)
 pub data Refusal { refusers: Crew, pecked: Morsels }
+
+// What the player said that made a speaker replace its offer.
+pub type Counteroffer = bid(Morsels)
 
 // One offer in the log, and what came of it.
 pub data Entry { stretch: Stretch, speaker: Household, offer: Offer, outcome: Outcome }
@@ -170,6 +173,9 @@ pub fn Game.put(edit self, offer: Offer, you_agree: Bool) -> Outcome {
         + [Entry { stretch: @road[old @crossed], speaker: old @speaker, offer, outcome: result }]
   }
 
+  // An offer that's put is either hauled or refused.
+  claim if succeeds { result is not :withdrawn(_) }
+
   // The turn goes round the village, whatever the answer.
   claim if succeeds { Int(@speaker) == (Int(old @speaker) + 1) % household_count }
 
@@ -217,26 +223,37 @@ pub fn Game.put(edit self, offer: Offer, you_agree: Bool) -> Outcome {
   stretch = @stretch()
   refusers = poll(offer, @terms(), you_agree, edit @rng)
   outcome: Outcome = if refusers.size() == 0 {
+    for seat in 0..household_count { @portions[seat] += offer.shares[seat] }
+    @crossed += 1
+    @reward = if @crossed < @road.size { @road[@crossed].place.reward } else { 0 }
     :hauled
   } else {
-    :refused(Refusal { refusers, pecked: peck(@reward) })
-  }
-
-  match outcome {
-    :hauled => {
-      for seat in 0..household_count { @portions[seat] += offer.shares[seat] }
-      @crossed += 1
-      @reward = if @crossed < @road.size { @road[@crossed].place.reward } else { 0 }
-    }
-    :refused(refusal) => {
-      @reward -= refusal.pecked
-      @pecked += refusal.pecked
-    }
+    pecked = peck(@reward)
+    @reward -= pecked
+    @pecked += pecked
+    :refused(Refusal { refusers, pecked })
   }
 
   @log.push(Entry { stretch, speaker: @speaker, offer, outcome })
   @speaker = @speaker.next()
   outcome
+}
+
+// Logs an offer that the speaker is about to replace, and that no crew will be asked about.
+pub fn Game.withdraw(edit self, offer: Offer, counteroffer: Counteroffer) {
+  require not @is_over()
+  spec outcome = Outcome.withdrawn(counteroffer)
+  claim @log == old @log + [Entry { stretch: @road[@crossed], speaker: @speaker, offer, outcome }]
+
+  // It feeds no birds, passes no turn and draws no dice.
+  claim identical(self, Game { ..old self, log: @log })
+
+  @log.push(Entry {
+    stretch: @stretch(),
+    speaker: @speaker,
+    offer,
+    outcome: :withdrawn(counteroffer),
+  })
 }
 
 // The birds take a fifth. It's rounded up, so that they never go without.

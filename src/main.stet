@@ -7,6 +7,7 @@ import ./session { Session }
 
 // These two are proved never to make the player haul without agreeing, so nothing else may play.
 claim never uses Game.put except [Session.new, Session.hear]
+claim never uses Game.withdraw except [Session.hear]
 
 // A bargaining game about hauling an enormous crumb.
 data Options {

@@ -1,7 +1,7 @@
 // The conversation with the player: it takes a line and returns the reply, and uses no ports.
 import ./commands { Command, Hire, Page, Typo }
 import ./crews { Crew }
-import ./game { Entry, Game, asking_price }
+import ./game { Counteroffer, Entry, Game, asking_price }
 import ./help
 import ./offers { Offer, Terms }
 import ./plans
@@ -25,9 +25,11 @@ spec fn is_on_the_table(offer: Offer, game: Game) -> Bool {
   not game.is_over() and game.speaker != :you and offers.is_sound(offer, game.terms())
 }
 
-// No offer from `start` on has the player in its crew.
+// No offer from `start` on has the player in its crew, or is withdrawn on the player's account.
 spec fn goes_on_without_you(log: [Entry], start: Int) -> Bool {
-  0 <= start <= log.size and every at in start..log.size { not log[at].offer.crew.has(:you) }
+  0 <= start <= log.size and every at in start..log.size {
+    not log[at].offer.crew.has(:you) and log[at].outcome is not :withdrawn(_)
+  }
 }
 
 pub fn Session.new(take game: Game) -> Session {
@@ -123,6 +125,7 @@ spec fn is_refused_by_you(entry: Entry) -> Bool {
 spec fn records(entry: Entry, speaker: Household, offer: Offer, you_agree: Bool) -> Bool {
   entry.speaker == speaker
     and entry.offer == offer
+    and entry.outcome is not :withdrawn(_)
     and is_refused_by_you(entry) == (offer.crew.has(:you) and speaker != :you and not you_agree)
 }
 
@@ -204,6 +207,7 @@ fn Session.undercut(edit self, planned: Offer, bid: Morsels) {
 
   if plans.offer_after_bid(@game, planned, bid) is some(better) {
     @say("{@game.speaker.title} counts on six fingers, and thinks again.")
+    @game.withdraw(planned, :bid(bid))
     @say(view.proposal(better, @game.terms()))
     @settle(better, you_agree: true)
   } else {
@@ -258,6 +262,22 @@ spec fn is_a_move(command: Command, asked: Session) -> Bool {
   }
 }
 
+// The speaker's waiting offer is logged as withdrawn, and then its replacement is put.
+spec fn is_replaced(
+  asked: Session,
+  log: [Entry],
+  counteroffer: Counteroffer,
+  replacement: Offer,
+) -> Bool {
+  next = asked.game.log.size
+  asked.turn is :your_answer(waiting) | :your_bid(waiting)
+    and next + 1 < log.size
+    and log[next].speaker == asked.game.speaker
+    and log[next].offer == waiting
+    and log[next].outcome == :withdrawn(counteroffer)
+    and records(log[next + 1], asked.game.speaker, replacement, you_agree: true)
+}
+
 pub fn Session.hear(edit self, line: Str) {
   require not @is_finished()
   claim never panics
@@ -278,7 +298,9 @@ pub fn Session.hear(edit self, line: Str) {
   claim every at in next..@game.log.size {
     entry = @game.log[at]
     if entry.outcome is :hauled and entry.offer.crew.has(:you) {
-      at == next and commands.parse(line) returns typed and consents(typed, asked, entry.offer)
+      at == (if @game.log[next].outcome is :withdrawn(_) { next + 1 } else { next })
+        and commands.parse(line) returns typed
+        and consents(typed, asked, entry.offer)
     }
   }
 
@@ -298,13 +320,16 @@ pub fn Session.hear(edit self, line: Str) {
   claim if asked.turn is :your_bid(planned)
       and commands.parse(line) returns typed
       and is_a_move(typed, asked) {
-    next < @game.log.size
-      and @game.log[next].offer
-        == if typed is :bid(bid) {
-          plans.offer_after_bid(asked.game, planned, bid) else planned
-        } else {
-          planned
-        }
+    if typed is :bid(bid) and plans.offer_after_bid(asked.game, planned, bid) is some(better) {
+      is_replaced(asked, @game.log, :bid(bid), better)
+    } else {
+      next < @game.log.size and records(@game.log[next], asked.game.speaker, planned, false)
+    }
+  }
+
+  // Only the offer that was waiting can be withdrawn.
+  claim every at in next..@game.log.size {
+    if @game.log[at].outcome is :withdrawn(_) { at == next and asked.turn is not :your_offer }
   }
 
   // The player is down as refusing an offer only after saying no to it.

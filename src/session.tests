@@ -77,6 +77,27 @@ test "a low enough bid wins a place in the crew" {
   ]
 }
 
+test "an offer that's dropped for a bid is logged, and the first bird is still a sparrow" {
+  var session = Session.new(Game.new(90))
+  _ = session.take_output()
+  expect session.reply_to("bid 2") == """
+    Dewdrop counts on six fingers, and thinks again.
+    Dewdrop offers: Dewdrop 51, You 2, Clover 7 (wading 14).
+    Clover refuses. A sparrow drops from the hedge: 12 morsels gone, 48 left.
+    Ember offers: Ember 30, Bramble 7, Clover 5, Dewdrop 6 (wading 13).
+    > You're left out. Type bid SHARE to undercut the crew, or no to stand aside.
+    """
+
+  // Ember's offer is still waiting, so it isn't listed.
+  expect session.reply_to(each("log", "quit")).contains("""
+    Puddle Flats (needs wading 13)
+      Dewdrop offers: Dewdrop 42, Bramble 9, Clover 7, Ember 2
+        -> withdrawn; you bid 2
+      Dewdrop offers: Dewdrop 51, You 2, Clover 7
+        -> refused by Clover; birds took 12\n\n
+    """)
+}
+
 test "otherwise the crew goes without the player" {
   var session = sample_session(:clover)
   expect session.reply_to(each("bid 18", "no")).contains("crosses Puddle Flats. You walk behind.")
@@ -171,7 +192,7 @@ fn Move.line(self) -> Text {
 // Replays the log with its own arithmetic, and checks each offer in it against the spec.
 fn audit(game: Game) {
   var portions = [0; 6], at = 0, reward: Int = game.road[0].place.reward
-  for entry in game.log {
+  for index, entry in game.log {
     expect entry.stretch == game.road[at]
     expect entry.offer.shares.sum() == reward
     match entry.outcome {
@@ -199,6 +220,11 @@ fn audit(game: Game) {
 
         reward -= refusal.pecked
       }
+      :withdrawn(:bid(bid)) => {
+        replacement = game.log[index + 1]
+        expect replacement.speaker == entry.speaker and replacement.outcome is not :withdrawn(_)
+        expect not entry.offer.crew.has(:you) and replacement.offer.share(:you) == bid
+      }
     }
   }
 
@@ -211,7 +237,7 @@ fn Session.type_and_check(edit self, line: Str) {
   question = @take_output()
   logged = @game.log.size
   _ = @reply_to(line)
-  for at, entry in @game.log[logged..] {
+  for at, entry in @game.log[logged..].filter(entry => entry.outcome is not :withdrawn(_)) {
     if not entry.offer.crew.has(:you) { continue }
     expect at == 0
     typed = commands.parse(line) catch _ { panic("a typing mistake settled an offer") }

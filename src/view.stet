@@ -178,10 +178,12 @@ pub fn outcome(game: Game) -> Text {
       "Agreed! The crumb crosses {entry.stretch.place.title}. {yours}"
     }
     :refused(refusal) => {
-      birds = bird_visits[game.log.size % bird_visits.size]
+      offers_put = game.log.count(earlier => earlier.outcome is not :withdrawn(_))
+      birds = bird_visits[offers_put % bird_visits.size]
       damage = "{morsels(refusal.pecked)} gone, {game.reward} left"
       "{subject(refusal.refusers.members(), "refuse")}. {birds}: {damage}."
     }
+    :withdrawn(_) => panic("a withdrawn offer is followed by its replacement")
   }
 }
 
@@ -190,6 +192,7 @@ fn log_line(entry: Entry) -> Text {
     :hauled => "hauled"
     :refused(refusal) =>
       "refused by {names(refusal.refusers.members())}; birds took {refusal.pecked}"
+    :withdrawn(:bid(share)) => "withdrawn; you bid {share}"
   }
 
   "  {subject([entry.speaker], "offer")}: {division(entry.offer, entry.speaker)}\n    -> {fate}"

@@ -14,7 +14,7 @@ def names_in(text):
 
 
 def audit_log(lines):
-    """The closing log has to list just the offers that were settled in play, and their fates."""
+    """The closing log has to list just the offers that were settled or replaced in play, and their fates."""
     start, end = lines.index("THE LOG"), lines.index("FINAL PORTIONS")
     played, logged = [], []
     for line in lines[:start]:
@@ -22,6 +22,8 @@ def audit_log(lines):
             place = found[1]
         elif re.match(r"\w+ offers?: ", line):
             offer = line.split(" (")[0]
+        elif line.endswith("thinks again."):
+            played.append((place, offer, "you bid 8"))
         elif line.startswith("Agreed!"):
             played.append((place, offer, set(), 0))
         elif found := re.match(r"(.*) refuses?\. .*: (\d+) morsels? gone", line):
@@ -34,6 +36,8 @@ def audit_log(lines):
             logged.append((place, offer, set(), 0))
         elif found := re.match(r"    -> refused by (.*); birds took (\d+)", line):
             logged.append((place, offer, names_in(found[1]), int(found[2])))
+        elif found := re.match(r"    -> withdrawn; (.*)", line):
+            logged.append((place, offer, found[1]))
         else:
             offer = line.strip()
 
