@@ -166,6 +166,27 @@ pub fn computer_offer(game: Game) -> Offer {
     else panic("every household has a crew on every stretch, and every price can be paid")
 }
 
+// Returns the offer that the speaker would make among the crews without the player, if there's one.
+pub fn fallback(game: Game) -> Offer? {
+  require not game.is_home()
+  claim never panics
+  claim if result is some(offer) {
+    offers.is_sound(offer, game.terms())
+      and not offer.crew.has(:you)
+      and has_none_to_spare(offer.crew, game.terms())
+      and pays_wages(offer, wages_offered(game.terms()), game.terms())
+  }
+
+  // No lean crew without the player would leave the speaker more, or as much and be poorer.
+  claim every crew: Crew {
+    if not crew.has(:you) and has_none_to_spare(crew, game.terms()) {
+      result is some(offer) and is_as_good(offer.crew, crew, wages_offered(game.terms()), game)
+    }
+  }
+
+  choices(game, wages_offered(game.terms())).first_where(offer => not offer.crew.has(:you))
+}
+
 // Returns the offer that the speaker would make instead of `planned`, if the player would haul for
 // `bid`. It only changes its mind if it would keep more.
 pub fn offer_after_bid(game: Game, planned: Offer, bid: Morsels) -> Offer? {

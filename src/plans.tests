@@ -1,4 +1,5 @@
-import ./samples { offer_of, sample_game }
+import ./model { model_fallback }
+import ./samples { all_hands_game, offer_of, sample_game }
 
 test "a speaker hires the cheapest crew, and keeps the rest" {
   // Three partners at 9 are cheaper than You at 23 and one other.
@@ -69,5 +70,26 @@ test "a bid that's taken is a sound offer, and pays the player just what was bid
     }
 
     _ = game.put(offer, true)
+  }
+}
+
+test "a speaker who leaves the player out anyway has that offer as its fallback" {
+  game = sample_game(:clover)
+  expect fallback(game) == computer_offer(game)
+}
+
+test "a speaker has no fallback if every crew needs the player" {
+  expect fallback(all_hands_game(:clover)) is none
+}
+
+fn shares_by_seat(offer: Offer) -> List<Int?> {
+  Household.all.map(member => if offer.crew.has(member) { Int(offer.share(member)) } else { none })
+}
+
+test "all through a game, the fallback is the model's" (seed: u64) {
+  var game = Game.new(seed)
+  while not game.is_over() {
+    expect fallback(game).map(offer => shares_by_seat(offer)) == model_fallback(game)
+    _ = game.put(computer_offer(game), game.log.size % 3 > 0)
   }
 }

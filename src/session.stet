@@ -101,6 +101,7 @@ fn Session.advance(edit self) {
     offer = plans.computer_offer(@game)
     @say(view.proposal(offer, @game.terms()))
     if offer.crew.has(:you) {
+      @say(view.alternative(plans.fallback(@game), @game.speaker))
       @turn = :your_answer(offer)
       return
     }

@@ -57,6 +57,19 @@ test "the player accepts an offer" {
   expect session.is_finished()
 }
 
+test "an offer of a place comes with the crew that the speaker would hire instead" {
+  (seed, ending) = each(
+    (
+      72,
+      "Clover 4 (wading 18).\nWithout you, Dewdrop would hire Acorn, Bramble and Ember.\n> Will",
+    ),
+    (137, "Dewdrop 5 (wading 14).\nWithout you, Ember would hire Clover and Dewdrop.\n> Will"),
+    (1523, "Clover 5 (wading 13).\nEmber can't do without you.\n> Will"),
+  )
+  var session = Session.new(Game.new(u64(seed)))
+  expect session.take_output().contains(ending)
+}
+
 test "a player who is always needed and always refuses strands the crumb" {
   var session = Session.new(all_hands_game(:clover)), reply = session.take_output()
   while not session.is_finished() {

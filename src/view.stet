@@ -130,6 +130,12 @@ pub fn proposal(offer: Offer, terms: Terms) -> Text {
   "{subject([terms.speaker], "offer")}: {division(offer, terms.speaker)} ({strength})."
 }
 
+// Tells the player what the speaker would do without them.
+pub fn alternative(fallback: Offer?, speaker: Household) -> Text {
+  offer = fallback else return "{speaker.title} can't do without you."
+  "Without you, {speaker.title} would hire {names(offer.crew.without(speaker).members())}."
+}
+
 // Lists the player's possible offers as lines to type.
 pub fn crews_for_hire(choices: [Offer]) -> Text {
   lines = choices.map(offer => {
