@@ -6,7 +6,16 @@ import ./village { Household }
 pub data Hire { household: Household, share: Morsels? }
 
 pub type Page = help | prices | crews | village | road | log
-pub type Command = offer(List<Hire>) | bid(Morsels) | yes | no | show(Page) | quit | nothing
+
+pub type Command =
+  | offer(List<Hire>)
+  | bid(Morsels)
+  | ask(Morsels?)  // This is none for a number that's larger than the whole crumb.
+  | yes
+  | no
+  | show(Page)
+  | quit
+  | nothing
 
 pub table Typo      | message: Str {
   unknown_command   | "I don't know that command. Type help for the list."
@@ -26,6 +35,13 @@ fn parse_household(word: Str) -> Household {
 fn parse_share(word: Str) -> Morsels {
   number = word.to_int() else fail Typo.bad_share
   Morsels.of(number) else fail Typo.bad_share
+}
+
+// An ask that's too large is a different mistake from one that's malformed, however large it is.
+fn parse_ask(word: Str) -> Morsels? {
+  digits = word.trim_prefix("+")
+  if digits.is_empty() or not digits.bytes.all(byte => byte.is_digit()) { return parse_share(word) }
+  Morsels.of(try digits.to_int())
 }
 
 pub spec fn names_each_once(hires: [Hire]) -> Bool {
@@ -64,7 +80,8 @@ pub fn parse(line: Str) -> Command {
     [] => :nothing
     ["offer" | "o", ..] => :offer(parse_hires(words[1..]))
     ["bid" | "b", share] => :bid(parse_share(share))
-    ["bid" | "b", ..] => fail Typo.bad_share
+    ["ask", share] => :ask(parse_ask(share))
+    ["bid" | "b" | "ask", ..] => fail Typo.bad_share
     ["yes" | "y" | "accept"] => :yes
     ["no" | "n" | "refuse"] => :no
     ["quit" | "q"] => :quit

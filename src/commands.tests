@@ -4,6 +4,9 @@ expect parse(each("yes", "y", "accept")) == :yes
 expect parse(each("no", "n", "No")) == :no
 expect parse("bid 12") == :bid(12)
 expect parse("bid") fails :bad_share
+expect parse(each("ask 24", "ASK +24", "ask 024")) == :ask(24)
+expect parse(each("ask 1001", "ask 99999999999999999999")) == :ask(none)
+expect parse(each("ask", "ask many", "ask -1", "ask +", "ask 1.5", "ask 1 2")) fails :bad_share
 expect parse("") == :nothing
 expect parse("road") == :show(:road)
 expect parse("yes please") fails :unknown_command
@@ -31,8 +34,13 @@ test "no line makes the reader panic" (start: Bool, line: Text) {
   _ = parse(if start { "offer {line}" } else { line }) catch _ { return }
 }
 
-test "a bid or an offer is read as it was typed" (bid: Morsels, hires: List<Hire>, is_short: Bool) {
+test "a bid, an ask or an offer is read as it was typed" (
+  bid: Morsels,
+  hires: List<Hire>,
+  is_short: Bool,
+) {
   expect parse("bid {bid}") == :bid(bid)
+  expect parse("ask {bid}") == :ask(bid)
 
   var line = "offer"
   for hire in hires {

@@ -11,7 +11,7 @@ pub type Outcome = hauled | refused(Refusal) | withdrawn(Counteroffer)
 pub data Refusal { refusers: Crew, pecked: Morsels }
 
 // What the player said that made a speaker replace its offer.
-pub type Counteroffer = bid(Morsels)
+pub type Counteroffer = ask(Morsels) | bid(Morsels)
 
 // One offer in the log, and what came of it.
 pub data Entry { stretch: Stretch, speaker: Household, offer: Offer, outcome: Outcome }

@@ -1,4 +1,4 @@
-// A slow, plain version of the prices and the fallback, for tests to compare the game with.
+// A slow, plain version of the prices and of haggling, for tests to compare the game with.
 import ./crews { Needs }
 import ./game { Game }
 import ./village { Village }
@@ -54,4 +54,13 @@ pub fn model_fallback(game: Game) -> List<Int?>? {
   for seat in best { shares[seat] = wages[seat] }
   shares[speaker] = game.reward - best.sum(seat => wages[seat])
   shares
+}
+
+// Returns the least that the speaker would keep after paying an ask.
+pub fn model_least_kept(game: Game) -> Int {
+  speaker = Int(game.speaker)
+  price = model_prices(game.village, game.road[game.crossed].needs, game.reward)[speaker]
+  shares = model_fallback(game) else return price
+  kept = shares[speaker] else panic("the speaker hauls")
+  max(price, kept - price * gives[speaker] / 100)
 }

@@ -187,6 +187,59 @@ pub fn fallback(game: Game) -> Offer? {
   choices(game, wages_offered(game.terms())).first_where(offer => not offer.crew.has(:you))
 }
 
+// The owner's percentages, spelled out so as to share nothing with the tempers.
+spec fn give_of(speaker: Household, price: Int) -> Int {
+  percent = match speaker {
+    :you | :acorn => 0
+    :bramble => 30
+    :ember => 50
+    :dewdrop => 70
+    :clover => 90
+  }
+
+  price * percent / 100
+}
+
+// Returns `shown` with the player's share raised to `share`, if the speaker would pay the extra.
+pub fn offer_after_ask(game: Game, shown: Offer, share: Morsels) -> Offer? {
+  require not game.is_home() and game.speaker != :you
+  proved require offers.is_sound(shown, game.terms()) and shown.crew.has(:you)
+  proved require share > shown.share(:you)
+  spec own_price = asking_price(game.terms(), game.speaker)
+  spec left = shown.share(game.speaker) + shown.share(:you) - share
+
+  // It pays just when it would keep both its price, and its share of any fallback less its give.
+  claim (result is not none)
+    == (left >= own_price
+      and if fallback(game) is some(other) {
+        left >= other.share(game.speaker) - give_of(game.speaker, own_price)
+      } else {
+        true
+      })
+
+  // The extra comes from the speaker alone.
+  claim if result is some(raised) {
+    offers.is_sound(raised, game.terms())
+      and raised.crew == shown.crew
+      and raised.share(:you) == share
+      and raised.share(game.speaker) >= own_price
+      and every partner: Household {
+        partner == :you or partner == game.speaker or raised.share(partner) == shown.share(partner)
+      }
+  }
+
+  price = asking_price(game.terms(), game.speaker)
+  kept = shown.share(game.speaker) - (share - shown.share(:you))
+  if kept < price { return none }
+  give = temper_of(game.speaker).most_forgone(price)
+  if fallback(game) is some(other) and kept < other.share(game.speaker) - give { return none }
+
+  var raised = shown
+  raised.shares[Int(Household.you)] = share
+  raised.shares[Int(game.speaker)] = kept
+  raised
+}
+
 // Returns the offer that the speaker would make instead of `planned`, if the player would haul for
 // `bid`. It only changes its mind if it would keep more.
 pub fn offer_after_bid(game: Game, planned: Offer, bid: Morsels) -> Offer? {

@@ -1,4 +1,4 @@
-import ./model { model_fallback }
+import ./model { model_fallback, model_least_kept }
 import ./samples { all_hands_game, offer_of, sample_game }
 
 test "a speaker hires the cheapest crew, and keeps the rest" {
@@ -91,5 +91,28 @@ test "all through a game, the fallback is the model's" (seed: u64) {
   while not game.is_over() {
     expect fallback(game).map(offer => shares_by_seat(offer)) == model_fallback(game)
     _ = game.put(computer_offer(game), game.log.size % 3 > 0)
+  }
+}
+
+test "all through a game, a speaker pays just the asks that the model does" (seed: u64) {
+  var game = Game.new(seed)
+  while not game.is_over() {
+    shown = computer_offer(game)
+    if game.speaker != :you and shown.crew.has(:you) {
+      between_them = shown.share(game.speaker) + shown.share(:you)
+      most = between_them - model_least_kept(game)
+      for share in shown.share(:you) + 1..=game.reward {
+        raised = offer_after_ask(game, shown, share)
+        expect (raised is not none) == (share <= most)
+        if raised is some(offer) {
+          var shares = shown.shares
+          shares[0] = share
+          shares[Int(game.speaker)] = between_them - share
+          expect offer == Offer { crew: shown.crew, shares }
+        }
+      }
+    }
+
+    _ = game.put(shown, game.log.size % 3 > 0)
   }
 }

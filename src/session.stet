@@ -63,7 +63,8 @@ fn Session.prompt(self) -> Text? {
       "> Your turn to divide {@game.reward}. Type offer NAME SHARE NAME SHARE..., or crews."
     :your_answer(offer) => {
       price = asking_price(@game.terms(), :you)
-      "> Will you haul for {offer.share(:you)}? Your asking price is {price}. Type yes or no."
+      answers = "yes, no or ask SHARE"
+      "> Will you haul for {offer.share(:you)}? Your asking price is {price}. Type {answers}."
     }
     :your_bid(_) => "> You're left out. Type bid SHARE to undercut the crew, or no to stand aside."
     :finished => none
@@ -202,18 +203,43 @@ fn Session.propose(edit self, hires: [Hire]) {
   @advance()
 }
 
+// The replacement is put at once. If the player is in it, the counteroffer was their yes.
+fn Session.put_instead(edit self, waiting: Offer, counteroffer: Counteroffer, replacement: Offer) {
+  proved require not @game.is_over() and offers.is_sound(replacement, @game.terms())
+
+  @game.withdraw(waiting, counteroffer)
+  @say(view.proposal(replacement, @game.terms()))
+  @settle(replacement, you_agree: true)
+}
+
 // The player gets one try, or the best bid could be found by counting down.
 fn Session.undercut(edit self, planned: Offer, bid: Morsels) {
   proved require @turn == :your_bid(planned)
 
   if plans.offer_after_bid(@game, planned, bid) is some(better) {
     @say("{@game.speaker.title} counts on six fingers, and thinks again.")
-    @game.withdraw(planned, :bid(bid))
-    @say(view.proposal(better, @game.terms()))
-    @settle(better, you_agree: true)
+    @put_instead(planned, :bid(bid), better)
   } else {
     @say("{@game.speaker.title} would gain nothing by that, and the offer stands.")
     @settle(planned, you_agree: false)
+  }
+
+  @advance()
+}
+
+fn Session.haggle(edit self, shown: Offer, share: Morsels) {
+  proved require @turn == :your_answer(shown) and share > shown.share(:you)
+
+  if plans.offer_after_ask(@game, shown, share) is some(raised) {
+    @say("{@game.speaker.title} sighs, and finds you {share}.")
+    @put_instead(shown, :ask(share), raised)
+  } else {
+    @say("{@game.speaker.title} won't pay that.")
+    if plans.fallback(@game) is some(fallback) {
+      @put_instead(shown, :ask(share), fallback)
+    } else {
+      @settle(shown, you_agree: false)
+    }
   }
 
   @advance()
@@ -246,6 +272,8 @@ pub fn Session.finish(edit self) {
 spec fn consents(command: Command, asked: Session, offer: Offer) -> Bool {
   match (command, asked.turn) {
     (:yes, :your_answer(shown)) => offer == shown
+    (:ask(some(share)), :your_answer(shown)) =>
+      offer.share(:you) == share and offer.crew == shown.crew
     (:bid(bid), :your_bid(_)) => offer.share(:you) == bid
     (:offer(hires), :your_offer) => offer == draft(hires, asked.game.terms())
     else => false
@@ -258,7 +286,19 @@ spec fn is_a_move(command: Command, asked: Session) -> Bool {
     (:offer(hires), :your_offer) => commands.names_each_once(hires)
       and offers.is_sound(draft(hires, asked.game.terms()), asked.game.terms())
     (:yes | :no, :your_answer(_)) | (:no, :your_bid(_)) => true
+    (:ask(some(share)), :your_answer(shown)) => shown.share(:you) < share <= asked.game.reward
     (:bid(bid), :your_bid(_)) => bid <= asked.game.reward
+    else => false
+  }
+}
+
+// This command is a no to the offer, or an ask that fails with a speaker who has no fallback.
+spec fn declines(command: Command, asked: Session, offer: Offer) -> Bool {
+  asked.turn == :your_answer(offer) and match command {
+    :no => true
+    :ask(some(share)) => is_a_move(command, asked)
+      and plans.offer_after_ask(asked.game, offer, share) is none
+      and plans.fallback(asked.game) is none
     else => false
   }
 }
@@ -328,17 +368,30 @@ pub fn Session.hear(edit self, line: Str) {
     }
   }
 
+  // An ask is paid if it suits the speaker. If not, the fallback is put, or else the ask is a no.
+  claim if asked.turn is :your_answer(shown)
+      and commands.parse(line) returns :ask(some(share))
+      and is_a_move(:ask(share), asked) {
+    if plans.offer_after_ask(asked.game, shown, share) is some(raised) {
+      is_replaced(asked, @game.log, :ask(share), raised)
+    } else if plans.fallback(asked.game) is some(fallback) {
+      is_replaced(asked, @game.log, :ask(share), fallback)
+    } else {
+      next < @game.log.size and records(@game.log[next], asked.game.speaker, shown, false)
+    }
+  }
+
   // Only the offer that was waiting can be withdrawn.
   claim every at in next..@game.log.size {
     if @game.log[at].outcome is :withdrawn(_) { at == next and asked.turn is not :your_offer }
   }
 
-  // The player is down as refusing an offer only after saying no to it.
+  // The player is down as refusing an offer only after declining it.
   claim every at in next..@game.log.size {
     if is_refused_by_you(@game.log[at]) {
       at == next
-        and commands.parse(line) returns :no
-        and asked.turn == :your_answer(@game.log[at].offer)
+        and commands.parse(line) returns typed
+        and declines(typed, asked, @game.log[at].offer)
     }
   }
 
@@ -361,7 +414,12 @@ pub fn Session.hear(edit self, line: Str) {
       @settle(planned, you_agree: false)
       @advance()
     }
+    (:ask(some(share)), :your_answer(shown)) if shown.share(:you) < share <= @game.reward =>
+      @haggle(shown, share)
+    (:ask(_), :your_answer(shown)) =>
+      @say("Ask for more than {shown.share(:you)}, and at most {@game.reward}.")
     (:nothing, _) => {}
+    (:ask(_), _) => @say("You can't ask for more now.")
     (:bid(_), _) => @say("You can only bid when you're left out of a crew.")
     (:offer(_), _) => @say("It's {@game.speaker.title}'s turn to make the offer.")
     (:yes | :no, _) => @say("Nobody has offered you anything.")

@@ -50,7 +50,7 @@ test "a greedy offer feeds the birds, and the next household speaks" {
 test "the player accepts an offer" {
   var session = Session.new(all_hands_game(:clover))
   expect session.take_output()
-    .ends_with("> Will you haul for 10? Your asking price is 10. Type yes or no.")
+    .ends_with("> Will you haul for 10? Your asking price is 10. Type yes, no or ask SHARE.")
   expect session.reply_to("offer b e").starts_with("It's Clover's turn")
   expect session.reply_to("yes")
     .starts_with("Agreed! The crumb crosses Puddle Flats. You earn 10 morsels.")
@@ -81,6 +81,78 @@ test "a player who is always needed and always refuses strands the crumb" {
   expect (session.game.crossed, session.game.pecked) == (0, 60)
 }
 
+// Starts a game and types these lines, so that the next reply has nothing older in it.
+fn seeded_session(seed: u64, lines: [Str] = []) -> Session {
+  var session = Session.new(Game.new(seed))
+  for line in lines { session.hear(line) }
+  _ = session.take_output()
+  session
+}
+
+test "a speaker pays an ask that leaves it its fallback's share, less its give" {
+  // Dewdrop would keep 40 without you, and gives 11 of its price of 16.
+  var session = seeded_session(72)
+  expect session.reply_to("ask 24").lines()[..3] == [
+    "Dewdrop sighs, and finds you 24.",
+    "Dewdrop offers: Dewdrop 29, You 24, Acorn 3, Clover 4 (wading 18).",
+    "Agreed! The crumb crosses Puddle Flats. You earn 24 morsels.",
+  ]
+  expect session.reply_to(each("ask 5", "ask 5000"))
+    .starts_with("You can't ask for more now.\n> You're left out.")
+  expect session.reply_to("ask").starts_with("A share is a whole number of morsels")
+  expect session.reply_to("quit").lines()[3..7] == [
+    "  Dewdrop offers: Dewdrop 42, You 11, Acorn 3, Clover 4",
+    "    -> withdrawn; you asked 24",
+    "  Dewdrop offers: Dewdrop 29, You 24, Acorn 3, Clover 4",
+    "    -> hauled",
+  ]
+}
+
+test "a morsel more, and it puts its fallback with no bid" {
+  var session = seeded_session(72)
+  expect session.reply_to("ask 25").lines()[..3] == [
+    "Dewdrop won't pay that.",
+    "Dewdrop offers: Dewdrop 40, Acorn 3, Bramble 8, Ember 9 (wading 18).",
+    "Agreed! The crumb crosses Puddle Flats. You walk behind.",
+  ]
+  expect session.reply_to("quit").lines()[3..7] == [
+    "  Dewdrop offers: Dewdrop 42, You 11, Acorn 3, Clover 4",
+    "    -> withdrawn; you asked 25",
+    "  Dewdrop offers: Dewdrop 40, Acorn 3, Bramble 8, Ember 9",
+    "    -> hauled",
+  ]
+}
+
+test "a speaker with no fallback pays all but its own price" {
+  var session = seeded_session(1523)
+  expect session.reply_to("ask 46").lines()[..3] == [
+    "Ember sighs, and finds you 46.",
+    "Ember offers: Ember 9, You 46, Clover 5 (wading 13).",
+    "Agreed! The crumb crosses Puddle Flats. You earn 46 morsels.",
+  ]
+}
+
+test "an ask that it can't pay is just like a no" {
+  var asker = seeded_session(1523), refuser = seeded_session(1523)
+  reply = asker.reply_to(each("ask 47", "ask 60"))
+  expect reply.starts_with("Ember won't pay that.\nYou refuse. A sparrow drops from the hedge: 12")
+  expect reply == "Ember won't pay that.\n{refuser.reply_to("no")}"
+  expect asker.reply_to("quit") == refuser.reply_to("quit")
+}
+
+test "a mistaken ask is explained, and doesn't use up the one ask" {
+  (line, explanation) = each(
+    ("ask 11", "Ask for more than 11, and at most 60."),
+    ("ask 61", "Ask for more than 11, and at most 60."),
+    ("ask 5000", "Ask for more than 11, and at most 60."),
+    ("ask many", "A share is a whole number of morsels, from 0 up to the reward."),
+  )
+  var session = seeded_session(72)
+  expect session.reply_to(line)
+    == "{explanation}\n> Will you haul for 11? Your asking price is 13. Type yes, no or ask SHARE."
+  expect session.reply_to("ask 12").starts_with("Dewdrop sighs, and finds you 12.")
+}
+
 test "a low enough bid wins a place in the crew" {
   var session = sample_session(:clover)
   expect session.reply_to("bid 17").lines()[..3] == [
@@ -91,8 +163,7 @@ test "a low enough bid wins a place in the crew" {
 }
 
 test "an offer that's dropped for a bid is logged, and the first bird is still a sparrow" {
-  var session = Session.new(Game.new(90))
-  _ = session.take_output()
+  var session = seeded_session(90)
   expect session.reply_to("bid 2") == """
     Dewdrop counts on six fingers, and thinks again.
     Dewdrop offers: Dewdrop 51, You 2, Clover 7 (wading 14).
@@ -185,12 +256,20 @@ test "every listed crew can be typed in, agrees, and leaves the player what the 
 }
 
 type SmallShare = Int where 0 <= it <= 40
-type Move = yes | no | bid(SmallShare) | offer(List<(village.Household, SmallShare?)>) | junk(Text)
+
+type Move =
+  | yes
+  | no
+  | ask(u8)
+  | bid(SmallShare)
+  | offer(List<(village.Household, SmallShare?)>)
+  | junk(Text)
 
 fn Move.line(self) -> Text {
   match self {
     :yes => "yes"
     :no => "no"
+    :ask(share) => "ask {share}"
     :bid(share) => "bid {share}"
     :offer(hires) => "offer"
       + hires
@@ -233,10 +312,17 @@ fn audit(game: Game) {
 
         reward -= refusal.pecked
       }
-      :withdrawn(:bid(bid)) => {
+      :withdrawn(counteroffer) => {
         replacement = game.log[index + 1]
         expect replacement.speaker == entry.speaker and replacement.outcome is not :withdrawn(_)
-        expect not entry.offer.crew.has(:you) and replacement.offer.share(:you) == bid
+        match counteroffer {
+          :bid(bid) =>
+            expect not entry.offer.crew.has(:you) and replacement.offer.share(:you) == bid
+          :ask(_) => {
+            prices = model_prices(game.village, entry.stretch.needs, reward)
+            expect replacement.offer.share(entry.speaker) >= prices[Int(entry.speaker)]
+          }
+        }
       }
     }
   }
@@ -249,14 +335,16 @@ fn audit(game: Game) {
 fn Session.type_and_check(edit self, line: Str) {
   question = @take_output()
   logged = @game.log.size
-  _ = @reply_to(line)
+  reply = @reply_to(line)
   for at, entry in @game.log[logged..].filter(entry => entry.outcome is not :withdrawn(_)) {
     if not entry.offer.crew.has(:you) { continue }
     expect at == 0
     typed = commands.parse(line) catch _ { panic("a typing mistake settled an offer") }
     share = entry.offer.share(:you)
+    is_no = typed == :no or reply.contains("won't pay that.")
     match typed {
       :yes | :no => expect question.starts_with("> Will you haul for {share}?")
+      :ask(asked) => expect question.ends_with("or ask SHARE.") and (is_no or share == asked)
       :bid(bid) => expect question.starts_with("> You're left out.") and share == bid
       :offer(hires) => {
         expect question.starts_with("> Your turn") and entry.speaker == :you
@@ -269,7 +357,7 @@ fn Session.type_and_check(edit self, line: Str) {
     }
 
     you_refused = entry.outcome is :refused(refusal) and refusal.refusers.has(:you)
-    expect you_refused == (typed == :no)
+    expect you_refused == is_no
   }
 }
 
@@ -307,7 +395,12 @@ fn Session.any_move(self, edit rng: random.Rng) -> Move {
 
       :offer(hires)
     }
-    :your_answer(_) => if rng.below(3) == 0 { :no } else { :yes }
+    :your_answer(offer) => match rng.below(4) {
+      0 => :no
+      1 if offer.share(:you) < @game.reward =>
+        :ask(u8(min(offer.share(:you) + rng.between(1, 20), @game.reward)))
+      else => :yes
+    }
     :your_bid(_) => if rng.below(3) == 0 {
       :no
     } else {
@@ -333,6 +426,11 @@ fn Session.mistakes(self) -> List<Text> {
     "bid 1 2",
     "bid {too_much}",
     "bid 1001",
+    "ask",
+    "ask x",
+    "ask 0",
+    "ask {too_much}",
+    "ask 1001",
     "offer zinnia",
     "offer a a",
     "offer 3",
@@ -342,9 +440,9 @@ fn Session.mistakes(self) -> List<Text> {
   ]
 
   out_of_turn: List<Text> = match @turn {
-    :your_offer => ["yes", "no", "bid 0", "offer me 0 a 0 b 0 c 0 d 0 e 0"]
-    :your_answer(_) => ["bid 0", "offer a b c d e"]
-    else => ["yes", "offer a b c d e"]
+    :your_offer => ["yes", "no", "ask 1", "bid 0", "offer me 0 a 0 b 0 c 0 d 0 e 0"]
+    :your_answer(offer) => ["ask {offer.share(:you)}", "bid 0", "offer a b c d e"]
+    else => ["yes", "ask 1", "offer a b c d e"]
   }
 
   always + out_of_turn + Page.all.map(page => "{page.name}")

@@ -25,7 +25,7 @@ pub table temper_of(household: Household) -> Temper {
   :ember   => :reckless
 }
 
-fn Temper.most_forgone(self, price: Morsels) -> Morsels { price * @give / 100 }
+pub fn Temper.most_forgone(self, price: Morsels) -> Morsels { price * @give / 100 }
 
 pub fn Temper.accepts(self, share: Morsels, price: Morsels, edit rng: random.Rng) -> Bool {
   claim if share >= price { result }

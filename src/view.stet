@@ -198,6 +198,7 @@ fn log_line(entry: Entry) -> Text {
     :hauled => "hauled"
     :refused(refusal) =>
       "refused by {names(refusal.refusers.members())}; birds took {refusal.pecked}"
+    :withdrawn(:ask(share)) => "withdrawn; you asked {share}"
     :withdrawn(:bid(share)) => "withdrawn; you bid {share}"
   }
 

@@ -4,6 +4,8 @@ import os
 import re
 import subprocess
 
+EXTRA = 7  # An ask is for this much more than was offered.
+
 
 def shares_in(line):
     return {name: int(share) for name, share in re.findall(r"([A-Z][a-z]+) (\d+)", line)}
@@ -17,13 +19,17 @@ def audit_log(lines):
     """The closing log has to list just the offers that were settled or replaced in play, and their fates."""
     start, end = lines.index("THE LOG"), lines.index("FINAL PORTIONS")
     played, logged = [], []
-    for line in lines[:start]:
+    for line, following in zip(lines[:start], lines[1:]):
         if found := re.search(r" of 9: (.*)", line):
             place = found[1]
         elif re.match(r"\w+ offers?: ", line):
             offer = line.split(" (")[0]
         elif line.endswith("thinks again."):
             played.append((place, offer, "you bid 8"))
+        elif found := re.match(r"> Will you haul for (\d+)", line):
+            asked = int(found[1]) + EXTRA
+        elif re.match(r"\w+ (sighs|won't pay)", line) and " offers: " in following:
+            played.append((place, offer, f"you asked {asked}"))
         elif line.startswith("Agreed!"):
             played.append((place, offer, set(), 0))
         elif found := re.match(r"(.*) refuses?\. .*: (\d+) morsels? gone", line):
@@ -76,6 +82,8 @@ def play(seed):
         elif line.startswith("> Will you haul"):
             assert line.startswith(f"> Will you haul for {shares['You']}?"), (seed, line)
             reply = "no" if len(lines) % 4 == 0 else "yes"
+            if len(lines) % 4 == 1 and shares["You"] + EXTRA <= reward:
+                reply = f"ask {shares['You'] + EXTRA}"
         elif line.startswith("> You're left out"):
             reply = "bid 8"
 
