@@ -25,6 +25,7 @@ pub type Game {
   pub readonly portions: [Int; household_count] = [0; household_count],
   pub readonly pecked: Int = 0,
   pub readonly log: List<Entry> = [],
+  pub readonly sore: Crew = Crew { seats: [false; household_count] },
   rng: random.Rng,
 }
   claim @crossed <= @road.size
@@ -44,10 +45,37 @@ pub type Game {
   }
   claim @pecked
     == @log.sum(entry => if entry.outcome is :refused(refusal) { refusal.pecked } else { 0 })
+  // A household is sore exactly when the player has refused its offer, and it hasn't forgiven
+  // since.
+  claim every household: Household {
+    @sore.has(household) == has_a_grudge(household, @log, @village)
+  }
   // Nothing changes the village or the road, or rewrites the log.
   claim every method {
     @village == old @village and @road == old @road and (old @log).is_prefix_of(@log)
   }
+
+pub spec fn is_refused_by_you(entry: Entry) -> Bool {
+  entry.outcome is :refused(refusal) and refusal.refusers.has(:you)
+}
+
+// The household hauled on the player's offer, for more than its part of the reward by its count.
+spec fn makes_amends(entry: Entry, household: Household, village: Village) -> Bool {
+  needs = entry.stretch.needs
+  own = power.times_vital(Int(household), village, needs)
+  total = range_list(0, household_count).sum(seat => power.times_vital(seat, village, needs))
+  entry.speaker == :you
+    and entry.outcome is :hauled
+    and entry.offer.crew.has(household)
+    and entry.offer.share(household) * total > entry.offer.shares.sum() * own
+}
+
+spec fn has_a_grudge(household: Household, log: [Entry], village: Village) -> Bool {
+  latest = log.last() else return false
+  if latest.speaker == household and is_refused_by_you(latest) { return true }
+  not makes_amends(latest, household, village)
+    and has_a_grudge(household, log[..log.size - 1], village)
+}
 
 pub fn Game.start(
   village: Village,
@@ -156,6 +184,13 @@ spec fn must_refuse(household: Household, offer: Offer, terms: Terms) -> Bool {
     and 100 * (price - offer.share(household)) > price * temper_of(household).give
 }
 
+// Returns who is still sore after hauling on this offer. Only the player's generosity is an
+// apology.
+fn still_sore(sore: Crew, offer: Offer, terms: Terms) -> Crew {
+  if terms.speaker != :you { return sore }
+  Crew.of(sore.members().filter(member => offer.share(member) <= asking_price(terms, member)))
+}
+
 // Puts the speaker's offer to its crew, and passes the word to the next household. `you_agree` is
 // the player's answer, which only counts if the player is asked.
 pub fn Game.put(edit self, offer: Offer, you_agree: Bool) -> Outcome {
@@ -223,11 +258,13 @@ pub fn Game.put(edit self, offer: Offer, you_agree: Bool) -> Outcome {
   stretch = @stretch()
   refusers = poll(offer, @terms(), you_agree, edit @rng)
   outcome: Outcome = if refusers.size() == 0 {
+    @sore = still_sore(@sore, offer, @terms())
     for seat in 0..household_count { @portions[seat] += offer.shares[seat] }
     @crossed += 1
     @reward = if @crossed < @road.size { @road[@crossed].place.reward } else { 0 }
     :hauled
   } else {
+    if refusers.has(:you) { @sore.seats[Int(@speaker)] = true }
     pecked = peck(@reward)
     @reward -= pecked
     @pecked += pecked

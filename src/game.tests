@@ -45,3 +45,41 @@ test "an unsound offer is turned back" {
 test "the birds take a fifth, rounded up" {
   expect [60, 48, 5, 1].map(reward => peck(reward)) == [12, 10, 1, 1]
 }
+
+test "the player's no makes the speaker sore, even if others refuse too" {
+  var game = sample_game(:ember)
+  _ = game.put(offer_of([(:ember, 40), (:you, 20), (:bramble, 0)]), false)
+  expect game.log[0].outcome
+    == :refused(Refusal { refusers: Crew.of([:you, :bramble]), pecked: 12 })
+  expect game.sore.members() == [:ember]
+}
+
+test "nobody is sore at a player who said yes, or wasn't asked" {
+  (partner, you_agree) = each((Household.you, true), (Household.dewdrop, false))
+  var game = sample_game(:ember)
+  offer = offer_of([(:ember, 30), (partner, 20), (:clover, 10), (:bramble, 0)])
+  expect game.put(offer, you_agree) is :refused(_)
+  expect game.sore.size() == 0
+}
+
+// It's the player's turn to divide 48, of which Ember and Bramble each ask for 7.
+fn game_with_ember_sore() -> Game {
+  var game = sample_game(:ember)
+  _ = game.put(offer_of([(:ember, 10), (:you, 40), (:clover, 10)]), false)
+  game
+}
+
+test "it takes a morsel more than today's price to be forgiven" {
+  (share, is_sore) = each((7, true), (8, false))
+  var game = game_with_ember_sore()
+  expect game.put(offer_of([(:you, 41 - share), (:ember, share), (:bramble, 7)]), true) == :hauled
+  expect game.sore.has(:ember) == is_sore
+}
+
+test "a generous offer earns no forgiveness if it's refused, or is somebody else's" {
+  var game = game_with_ember_sore()
+  expect game.put(offer_of([(:you, 18), (:ember, 30), (:bramble, 0)]), true) is :refused(_)
+  expect game.sore.has(:ember)
+  expect game.put(offer_of([(:acorn, 0), (:you, 1), (:ember, 27), (:bramble, 10)]), true) == :hauled
+  expect game.sore.has(:ember)
+}

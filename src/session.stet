@@ -1,7 +1,7 @@
 // The conversation with the player: it takes a line and returns the reply, and uses no ports.
 import ./commands { Command, Hire, Page, Typo }
 import ./crews { Crew }
-import ./game { Counteroffer, Entry, Game, asking_price }
+import ./game { Counteroffer, Entry, Game, asking_price, is_refused_by_you }
 import ./help
 import ./offers { Offer, Terms }
 import ./plans
@@ -120,10 +120,6 @@ fn Session.advance(edit self) {
   @finish()
 }
 
-spec fn is_refused_by_you(entry: Entry) -> Bool {
-  entry.outcome is :refused(refusal) and refusal.refusers.has(:you)
-}
-
 spec fn records(entry: Entry, speaker: Household, offer: Offer, you_agree: Bool) -> Bool {
   entry.speaker == speaker
     and entry.offer == offer
@@ -140,8 +136,10 @@ fn Session.settle(edit self, offer: Offer, you_agree: Bool) {
     or (@game.crossed == old @game.crossed and @game.reward < old @game.reward)
 
   @turn = :finished  // Nothing is being asked now, until `advance` finds the next question.
+  were_sore = @game.sore
   outcome = @game.put(offer, you_agree) catch flaw { panic("an offer was unsound: {flaw}") }
   @say(view.outcome(@game))
+  @unread.append(view.changes_of_heart(were_sore, @game.sore))
   if outcome is :hauled and not @game.is_over() { @announce_stretch() }
 }
 

@@ -153,6 +153,30 @@ test "a mistaken ask is explained, and doesn't use up the one ask" {
   expect session.reply_to("ask 12").starts_with("Dewdrop sighs, and finds you 12.")
 }
 
+test "a refused speaker is sore, until it hauls for the player at more than its price" {
+  var session = seeded_session(137)
+  var reply = session.reply_to("no")
+  expect reply.lines()[..2] == [
+    "You refuse. A sparrow drops from the hedge: 12 morsels gone, 48 left.",
+    "Ember is sore at you.",
+  ]
+  expect reply.contains("  Ember         7    17x    14    0  reckless, bends a little (sore)\n")
+
+  reply = session.reply_to("offer dewdrop 6 ember 15")
+  expect reply.lines()[1..4]
+    == ["Agreed! The crumb crosses Puddle Flats. You earn 27 morsels.", "Ember forgives you.", ""]
+  expect not reply.contains("sore")
+}
+
+test "households forgive in seating order, even as the crumb gets home" {
+  var session = Session.new(all_hands_game(:dewdrop))
+  _ = session.take_output()
+  expect session.reply_to("no").lines()[1] == "Dewdrop is sore at you."
+  expect session.reply_to("no").lines()[1] == "Ember is sore at you."
+  expect session.reply_to("offer e 7 d 7 a 7 b c").lines()[2..6]
+    == ["Dewdrop forgives you.", "Ember forgives you.", "", "THE LOG"]
+}
+
 test "a low enough bid wins a place in the crew" {
   var session = sample_session(:clover)
   expect session.reply_to("bid 17").lines()[..3] == [
@@ -186,6 +210,7 @@ test "otherwise the crew goes without the player" {
   var session = sample_session(:clover)
   expect session.reply_to(each("bid 18", "no")).contains("crosses Puddle Flats. You walk behind.")
   expect session.game.log[0].offer.shares == [0, 0, 9, 33, 9, 9]
+  expect session.game.sore.size() == 0
 }
 
 test "a bid above the reward is a typing mistake, and doesn't use up the one bid" {
@@ -283,10 +308,11 @@ fn Move.line(self) -> Text {
 
 // Replays the log with its own arithmetic, and checks each offer in it against the spec.
 fn audit(game: Game) {
-  var portions = [0; 6], at = 0, reward: Int = game.road[0].place.reward
+  var portions = [0; 6], at = 0, reward: Int = game.road[0].place.reward, sore = [false; 6]
   for index, entry in game.log {
     expect entry.stretch == game.road[at]
     expect entry.offer.shares.sum() == reward
+    prices = model_prices(game.village, entry.stretch.needs, reward)
     match entry.outcome {
       :hauled => {
         seats = [0, 1, 2, 3, 4, 5].filter(seat => entry.offer.crew.seats[seat])
@@ -295,7 +321,13 @@ fn audit(game: Game) {
           expect seats.sum(seat => game.village.strengths[seat][skill]) >= least
         }
 
-        for seat in seats { portions[seat] += entry.offer.shares[seat] }
+        for seat in seats {
+          portions[seat] += entry.offer.shares[seat]
+          if entry.speaker == :you and entry.offer.shares[seat] > prices[seat] {
+            sore[seat] = false
+          }
+        }
+
         at += 1
         reward = if at < game.road.size { game.road[at].place.reward } else { 0 }
       }
@@ -303,13 +335,13 @@ fn audit(game: Game) {
         expect refusal.pecked > 0
 
         // Only a partner can refuse, and a computer household only below its price.
-        prices = model_prices(game.village, entry.stretch.needs, reward)
         expect refusal.refusers.size() > 0
         for refuser in refusal.refusers.members() {
           expect entry.offer.crew.has(refuser) and refuser != entry.speaker
           expect refuser == :you or entry.offer.share(refuser) < prices[Int(refuser)]
         }
 
+        if refusal.refusers.has(:you) { sore[Int(entry.speaker)] = true }
         reward -= refusal.pecked
       }
       :withdrawn(counteroffer) => {
@@ -318,16 +350,14 @@ fn audit(game: Game) {
         match counteroffer {
           :bid(bid) =>
             expect not entry.offer.crew.has(:you) and replacement.offer.share(:you) == bid
-          :ask(_) => {
-            prices = model_prices(game.village, entry.stretch.needs, reward)
-            expect replacement.offer.share(entry.speaker) >= prices[Int(entry.speaker)]
-          }
+          :ask(_) => expect replacement.offer.share(entry.speaker) >= prices[Int(entry.speaker)]
         }
       }
     }
   }
 
   expect (game.portions, game.crossed, game.reward) == (portions, at, reward)
+  expect game.sore.seats == sore
 }
 
 // Types a line, and checks the player's part in each offer that this settles. It goes by the
@@ -382,15 +412,16 @@ test "whatever the player types, the log keeps the rules" (seed: u64, moves: Lis
 }
 
 // Picks a move that the rules allow, so that a test can play a game to its end. It often haggles or
-// refuses, to bring the birds.
+// refuses, to bring the birds, and sometimes overpays, to be forgiven.
 fn Session.any_move(self, edit rng: random.Rng) -> Move {
   match @turn {
     :your_offer => {
       offer = rng.choice(plans.choices(@game, plans.asking_prices(@game.terms())))
         else panic("there's a crew")
+      most_extra = if offer.share(:you) >= offer.crew.size() { 1 } else { 0 }
       var hires = List<(Household, SmallShare?)>()
       for partner in offer.crew.without(:you).members() {
-        hires.push((partner, SmallShare.of(offer.share(partner) - rng.below(3))))
+        hires.push((partner, SmallShare.of(offer.share(partner) + rng.between(-2, most_extra))))
       }
 
       :offer(hires)

@@ -79,7 +79,7 @@ fn speaking_order(first: Household) -> Text {
   order.map(household => household.title).join(", ")
 }
 
-// The row ends with the household's count, its price, its portion and its temper.
+// The row ends with the household's count, its price, its portion and its mood.
 fn price_row(household: Household, game: Game, counted: Power, skills: [Skill]) -> List<Text> {
   require not game.is_home()
   proved require every seat in 0..household_count {
@@ -95,7 +95,8 @@ fn price_row(household: Household, game: Game, counted: Power, skills: [Skill]) 
   row.push("{counted.of(household)}x")
   row.push("{counted.asking_price(household, game.reward)}")
   row.push("{game.portion(household)}")
-  row.push(temper_of(household).description)
+  temper = temper_of(household).description
+  row.push(if game.sore.has(household) { "{temper} (sore)" } else { temper })
   row
 }
 
@@ -191,6 +192,15 @@ pub fn outcome(game: Game) -> Text {
     }
     :withdrawn(_) => panic("a withdrawn offer is followed by its replacement")
   }
+}
+
+// Returns a line for each household that has just turned sore, or forgiven the player.
+pub fn changes_of_heart(were_sore: Crew, are_sore: Crew) -> List<Text> {
+  Household.all.filter_map(household => match (were_sore.has(household), are_sore.has(household)) {
+    (false, true) => "{household.title} is sore at you."
+    (true, false) => "{household.title} forgives you."
+    else => none
+  })
 }
 
 fn log_line(entry: Entry) -> Text {
