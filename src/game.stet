@@ -124,6 +124,8 @@ pub fn Game.terms(self) -> Terms {
 
 pub fn Game.portion(self, household: Household) -> Int { @portions[Int(household)] }
 
+pub fn Game.is_speaker_sore(self) -> Bool { @sore.has(@speaker) }
+
 pub fn asking_price(terms: Terms, household: Household) -> Morsels {
   claim never panics
 

@@ -4,7 +4,7 @@ import ./game { Game }
 import ./village { Village }
 
 // The model lists crews as lists of seats, and calls none of the game's rules.
-fn able_crews(village: Village, needs: Needs) -> List<List<Int>> {
+pub fn able_crews(village: Village, needs: Needs) -> List<List<Int>> {
   var groups: List<List<Int>> = [[]]
   for seat in 0..6 { groups += groups.map(group => group + [seat]) }
   groups.filter(

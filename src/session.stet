@@ -20,6 +20,10 @@ pub type Session { game: Game, turn: Turn, unread: List<Text> }
     :your_bid(offer) => is_on_the_table(offer, @game) and not offer.crew.has(:you)
     :finished => true
   }
+  // A sore speaker hears no bid, and only offers the player a place if it has no fallback.
+  claim if @turn is :your_answer(_) | :your_bid(_) and @game.is_speaker_sore() {
+    @turn is :your_answer(_) and plans.fallback(@game) is none
+  }
 
 spec fn is_on_the_table(offer: Offer, game: Game) -> Bool {
   not game.is_over() and game.speaker != :you and offers.is_sound(offer, game.terms())
@@ -63,7 +67,7 @@ fn Session.prompt(self) -> Text? {
       "> Your turn to divide {@game.reward}. Type offer NAME SHARE NAME SHARE..., or crews."
     :your_answer(offer) => {
       price = asking_price(@game.terms(), :you)
-      answers = "yes, no or ask SHARE"
+      answers = if @game.is_speaker_sore() { "yes or no" } else { "yes, no or ask SHARE" }
       "> Will you haul for {offer.share(:you)}? Your asking price is {price}. Type {answers}."
     }
     :your_bid(_) => "> You're left out. Type bid SHARE to undercut the crew, or no to stand aside."
@@ -80,12 +84,18 @@ fn Session.advance(edit self) {
   claim goes_on_without_you(@game.log, old @game.log.size)
   claim @is_finished() == @game.is_over()
 
-  // A computer's turn begins with the offer that it worked out, whether or not the player is asked.
+  // A computer's turn begins with the offer that it worked out.
   claim if @turn is :your_answer(offer) | :your_bid(offer) { offer == plans.computer_offer(@game) }
-  claim before Session.settle(session, offer, _) { offer == plans.computer_offer(session.game) }
 
-  // The player is only passed over, with no chance to bid, if the speaker would take no bid at all.
-  claim before Session.settle(session, offer, _) { plans.takes_no_bid(session.game, offer) }
+  // The player is only passed over, with no chance to bid, by a sore speaker who puts its fallback,
+  // or by one who would take no bid at all.
+  claim before Session.settle(session, offer, _) {
+    if session.game.is_speaker_sore() {
+      plans.fallback(session.game) == offer
+    } else {
+      offer == plans.computer_offer(session.game) and plans.takes_no_bid(session.game, offer)
+    }
+  }
 
   while not @game.is_over() {
     decreases (@game.road.size - @game.crossed, @game.reward)
@@ -97,6 +107,13 @@ fn Session.advance(edit self) {
       if @game.reward < @game.stretch().place.reward { @say("\n{view.prices(@game)}\n") }
       @turn = :your_offer
       return
+    }
+
+    if @game.is_speaker_sore() and plans.fallback(@game) is some(fallback) {
+      @say(view.proposal(fallback, @game.terms()))
+      @say("{@game.speaker.title} is sore, and won't hear a bid.")
+      @settle(fallback, you_agree: false)
+      continue
     }
 
     offer = plans.computer_offer(@game)
@@ -284,7 +301,8 @@ spec fn is_a_move(command: Command, asked: Session) -> Bool {
     (:offer(hires), :your_offer) => commands.names_each_once(hires)
       and offers.is_sound(draft(hires, asked.game.terms()), asked.game.terms())
     (:yes | :no, :your_answer(_)) | (:no, :your_bid(_)) => true
-    (:ask(some(share)), :your_answer(shown)) => shown.share(:you) < share <= asked.game.reward
+    (:ask(some(share)), :your_answer(shown)) =>
+      not asked.game.is_speaker_sore() and shown.share(:you) < share <= asked.game.reward
     (:bid(bid), :your_bid(_)) => bid <= asked.game.reward
     else => false
   }
@@ -412,10 +430,13 @@ pub fn Session.hear(edit self, line: Str) {
       @settle(planned, you_agree: false)
       @advance()
     }
-    (:ask(some(share)), :your_answer(shown)) if shown.share(:you) < share <= @game.reward =>
-      @haggle(shown, share)
-    (:ask(_), :your_answer(shown)) =>
-      @say("Ask for more than {shown.share(:you)}, and at most {@game.reward}.")
+    (:ask(wanted), :your_answer(shown)) if not @game.is_speaker_sore() => {
+      if wanted is some(share) and shown.share(:you) < share <= @game.reward {
+        @haggle(shown, share)
+      } else {
+        @say("Ask for more than {shown.share(:you)}, and at most {@game.reward}.")
+      }
+    }
     (:nothing, _) => {}
     (:ask(_), _) => @say("You can't ask for more now.")
     (:bid(_), _) => @say("You can only bid when you're left out of a crew.")

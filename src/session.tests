@@ -1,5 +1,5 @@
 import random
-import ./model { model_counts, model_prices }
+import ./model { able_crews, model_counts, model_prices }
 import ./samples { all_hands_game, offer_of, sample_game }
 import ./village
 
@@ -177,6 +177,34 @@ test "households forgive in seating order, even as the crumb gets home" {
     == ["Dewdrop forgives you.", "Ember forgives you.", "", "THE LOG"]
 }
 
+test "a sore speaker puts its fallback, without asking the player" {
+  // Ember's 8 is just its price, so it stays sore.
+  var session = seeded_session(1928, ["no", "offer dewdrop 8 ember 8", "no", "no", "no"])
+  expect session.reply_to("no").lines()[..4] == [
+    "Bramble refuses. A sparrow drops from the hedge: 16 morsels gone, 64 left.",
+    "Ember offers: Ember 31, Acorn 11, Bramble 13, Clover 9 (pulling 16 and balance 11).",
+    "Ember is sore, and won't hear a bid.",
+    "Bramble and Clover refuse. Two finches land like thunder: 13 morsels gone, 51 left.",
+  ]
+}
+
+test "a sore speaker with no fallback offers a place, but won't haggle" {
+  var session = seeded_session(1848, ["no", "offer dewdrop 7 ember 7", "no"])
+  prompt = "> Will you haul for 30? Your asking price is 40. Type yes or no."
+  expect session.reply_to("yes").lines().last_items(3) == [
+    "Ember offers: Ember 84, You 30, Clover 6 (balance 14).",
+    "Ember can't do without you.",
+    prompt,
+  ]
+  expect session.reply_to(each("ask 31", "ask 30", "ask 5000"))
+    == "You can't ask for more now.\n{prompt}"
+  expect session.reply_to("ask x").starts_with("A share is a whole number of morsels")
+
+  // It's sore already, so that isn't said again.
+  expect session.reply_to("no").lines()[..2]
+    == ["You refuse. Two finches land like thunder: 24 morsels gone, 96 left.", ""]
+}
+
 test "a low enough bid wins a place in the crew" {
   var session = sample_session(:clover)
   expect session.reply_to("bid 17").lines()[..3] == [
@@ -313,6 +341,15 @@ fn audit(game: Game) {
     expect entry.stretch == game.road[at]
     expect entry.offer.shares.sum() == reward
     prices = model_prices(game.village, entry.stretch.needs, reward)
+
+    // A sore speaker never changes its offer, and only takes the player if it has to.
+    if sore[Int(entry.speaker)] {
+      expect entry.outcome is not :withdrawn(_)
+      crews = able_crews(game.village, entry.stretch.needs)
+      expect entry.offer.crew.has(:you)
+        == crews.all(crew => crew.has(0) or not crew.has(Int(entry.speaker)))
+    }
+
     match entry.outcome {
       :hauled => {
         seats = [0, 1, 2, 3, 4, 5].filter(seat => entry.offer.crew.seats[seat])
@@ -428,7 +465,7 @@ fn Session.any_move(self, edit rng: random.Rng) -> Move {
     }
     :your_answer(offer) => match rng.below(4) {
       0 => :no
-      1 if offer.share(:you) < @game.reward =>
+      1 if offer.share(:you) < @game.reward and not @game.is_speaker_sore() =>
         :ask(u8(min(offer.share(:you) + rng.between(1, 20), @game.reward)))
       else => :yes
     }

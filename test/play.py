@@ -50,6 +50,35 @@ def audit_log(lines):
     assert logged == played, (lines[0], logged, played)
 
 
+def audit_soreness(lines):
+    """The tables, the prompts and the remarks have to follow from what was refused and paid."""
+    sore, prices, due = set(), {}, []
+    for line in lines[:lines.index("THE LOG")]:
+        if due:
+            assert line == due.pop(0), (lines[0], line)
+            continue
+
+        assert not line.endswith(("is sore at you.", "forgives you.")), (lines[0], line)
+        if found := re.match(r"  (\w+) .*\dx +(\d+)", line):
+            prices[found[1]] = int(found[2])
+            assert line.endswith(" (sore)") == (found[1] in sore), (lines[0], line)
+        elif found := re.match(r"(\w+) offers?: ", line):
+            speaker, shares = found[1], shares_in(line)
+            if speaker in sore and "You" in shares:
+                due = [f"{speaker} can't do without you."]
+            elif speaker in sore:
+                due = [f"{speaker} is sore, and won't hear a bid."]
+        elif line.startswith("> Will you haul"):
+            assert line.endswith("Type yes or no.") == (speaker in sore), (lines[0], line)
+        elif re.match(r"(You|.* you) refuse\. ", line) and speaker not in sore:
+            sore.add(speaker)
+            due = [f"{speaker} is sore at you."]
+        elif line.startswith("Agreed!") and speaker == "You":
+            forgiving = sorted(name for name in sore if shares.get(name, 0) > prices[name])
+            sore -= set(forgiving)
+            due = [f"{name} forgives you." for name in forgiving]
+
+
 def audit_verdict(verdict, portions):
     most = max(portions.values())
     found = re.match(r"The crumb is home! (.*) wins? with (\d+) morsels", verdict)
@@ -76,13 +105,15 @@ def play(seed):
             for name, share in shares.items():
                 earned[name] = earned.get(name, 0) + share
         elif line.startswith("  keep") and best_crew is None:
-            best_crew = line.split(":")[1].strip()
+            keep, best_crew = line.removeprefix("  keep").strip().split(":")
+            if seed % 2 == 0 and int(keep) >= 5:  # Overpay, so that sore partners forgive.
+                best_crew = re.sub(r"\d+", lambda price: str(int(price[0]) + 1), best_crew)
         elif line.startswith("> Your turn"):
             reply, best_crew = best_crew or "crews", None
         elif line.startswith("> Will you haul"):
             assert line.startswith(f"> Will you haul for {shares['You']}?"), (seed, line)
             reply = "no" if len(lines) % 4 == 0 else "yes"
-            if len(lines) % 4 == 1 and shares["You"] + EXTRA <= reward:
+            if len(lines) % 4 == 1 and "ask SHARE" in line and shares["You"] + EXTRA <= reward:
                 reply = f"ask {shares['You'] + EXTRA}"
         elif line.startswith("> You're left out"):
             reply = "bid 8"
@@ -103,6 +134,7 @@ def play(seed):
     del portions["Birds"]
     audit_verdict(lines[-1], portions)
     audit_log(lines)
+    audit_soreness(lines)
 
 
 for seed in [*range(100), 2**64 - 1]:
