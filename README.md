@@ -35,9 +35,36 @@ peck away a fifth of the reward. This is how seed 7 begins:
 | `offer me 39 b 12 c 9` | give every share yourself |
 | `crews` | list the crews that you could hire |
 | `yes`, `no` | answer an offer |
+| `ask 24` | answer it by asking for a larger share |
 | `bid 10` | undercut a crew that leaves you out |
 | `prices`, `village`, `road`, `log` | see this stretch, all strengths, the road ahead, or the offers and portions so far |
 | `help`, `quit` | read the rules, or leave |
+
+### Asking for more
+When you're offered a place, you're told whom the speaker would hire without you. That offer is its
+*fallback*. You get one ask. This is seed 72:
+
+    Dewdrop offers: Dewdrop 42, You 11, Acorn 3, Clover 4 (wading 18).
+    Without you, Dewdrop would hire Acorn, Bramble and Ember.
+    > Will you haul for 11? Your asking price is 13. Type yes, no or ask SHARE.
+    ask 24
+    Dewdrop sighs, and finds you 24.
+    Dewdrop offers: Dewdrop 29, You 24, Acorn 3, Clover 4 (wading 18).
+
+The extra comes from the speaker's own share. It pays if it would still keep its own asking price,
+and also what any fallback would leave it, less its *give*. That's the most of its price that its
+temper lets go, so the more it bends, the more you can get. Your ask is then your yes, though other
+partners may still refuse.
+
+If it won't pay, it puts its fallback at once, and you get no bid. If it has no fallback, your ask
+counts as a no. The log lists an offer that's replaced after your ask or bid as withdrawn.
+
+### Sore households
+Refuse an offer, and its speaker turns sore, which the price table shows. A sore speaker always puts
+its fallback, and won't hear a bid. If it can't do without you, it offers you a place, but won't
+haggle. It stays sore, from stretch to stretch, until it hauls on an offer of yours for more than its
+asking price. Soreness changes no price, and no household's answer to an offer. Standing aside and
+failed bids offend nobody.
 
 ## What's proved
 These hold for every seed, and whatever you type.

@@ -21,6 +21,8 @@ pub const commands = """
     crews                     List the crews that you could hire.
   On another household's turn
     yes, no                   Answer an offer. One no from the crew sinks it.
+    ask 24                    If you're offered a place, ask for 24 instead. You
+                              get one try, and there's no going back to yes.
     bid 10                    If you're left out, offer to haul for 10. You get one
                               try, which works if the speaker would keep more.
   At any time
@@ -36,4 +38,13 @@ pub const commands = """
   The speaker keeps what it doesn't promise, so a turn on a rich stretch is a
   prize. The turn moves on after every offer, so a well-timed no can win you that
   prize, or deny the leader. But if the birds eat a whole reward, nobody wins.
+
+  What you ask for comes out of the speaker's own share. It pays if it would still
+  keep its own asking price, and not much less than it would keep without you. The
+  more its temper bends, the more it lets go. If it won't pay, it offers the job to
+  the crew without you, and you get no bid. If it has none, your ask counts as a no.
+
+  Refuse an offer, and its speaker turns sore. A sore household leaves you out of
+  its offers whenever it can, and hears no bid and no ask. It forgives you when it
+  hauls on an offer of yours for more than its asking price.
   """

@@ -300,6 +300,12 @@ test "looking at a page changes nothing" {
   expect reply.ends_with("\n{prompt}") and session.game.log == log
 }
 
+test "the help explains asking and soreness, and keeps the percentages to itself" {
+  help_page = sample_session(:you).page(:help)
+  expect help_page.contains(each("ask 24", "turns sore", "forgives you"))
+  expect not help_page.contains(each("%", "percent", "30", "70", "90"))
+}
+
 test "every listed crew can be typed in, agrees, and leaves the player what the list says" {
   var session = sample_session(:you)
   listing = session.reply_to("crews")
