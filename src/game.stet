@@ -59,6 +59,10 @@ pub spec fn is_refused_by_you(entry: Entry) -> Bool {
   entry.outcome is :refused(refusal) and refusal.refusers.has(:you)
 }
 
+spec fn offends(entry: Entry, household: Household) -> Bool {
+  entry.speaker == household and is_refused_by_you(entry)
+}
+
 // The household hauled on the player's offer, for more than its part of the reward by its count.
 spec fn makes_amends(entry: Entry, household: Household, village: Village) -> Bool {
   needs = entry.stretch.needs
@@ -72,9 +76,17 @@ spec fn makes_amends(entry: Entry, household: Household, village: Village) -> Bo
 
 spec fn has_a_grudge(household: Household, log: [Entry], village: Village) -> Bool {
   latest = log.last() else return false
-  if latest.speaker == household and is_refused_by_you(latest) { return true }
+  if offends(latest, household) { return true }
   not makes_amends(latest, household, village)
     and has_a_grudge(household, log[..log.size - 1], village)
+}
+
+proof fn grudges_follow_the_log(log: [Entry], entry: Entry, village: Village) {
+  claim every household: Household {
+    has_a_grudge(household, log + [entry], village)
+      == (offends(entry, household)
+        or (has_a_grudge(household, log, village) and not makes_amends(entry, household, village)))
+  }
 }
 
 pub fn Game.start(
@@ -186,11 +198,26 @@ spec fn must_refuse(household: Household, offer: Offer, terms: Terms) -> Bool {
     and 100 * (price - offer.share(household)) > price * temper_of(household).give
 }
 
-// Returns who is still sore after hauling on this offer. Only the player's generosity is an
-// apology.
-fn still_sore(sore: Crew, offer: Offer, terms: Terms) -> Crew {
-  if terms.speaker != :you { return sore }
-  Crew.of(sore.members().filter(member => offer.share(member) <= asking_price(terms, member)))
+// Returns who is sore once this entry is in the log, where `terms` are those of its offer.
+fn sore_after(sore: Crew, entry: Entry, terms: Terms) -> Crew {
+  proved require offers.is_sound(entry.offer, terms)
+  proved require entry.speaker == terms.speaker and entry.stretch.needs == terms.needs
+  claim every household: Household {
+    result.has(household)
+      == (offends(entry, household)
+        or (sore.has(household) and not makes_amends(entry, household, terms.village)))
+  }
+
+  var after = sore
+  if entry.outcome is :refused(refusal) and refusal.refusers.has(:you) {
+    after.seats[Int(entry.speaker)] = true
+  } else if entry.outcome is :hauled and entry.speaker == :you {
+    for seat, partner in Household.all {
+      if entry.offer.share(partner) > asking_price(terms, partner) { after.seats[seat] = false }
+    }
+  }
+
+  after
 }
 
 // Puts the speaker's offer to its crew, and passes the word to the next household. `you_agree` is
@@ -256,24 +283,28 @@ pub fn Game.put(edit self, offer: Offer, you_agree: Bool) -> Outcome {
     you_agree or terms.speaker == :you
   }
 
-  if offer.flaw(@terms()) is some(flaw) { fail flaw }
+  bargain = @terms()
+  if offer.flaw(bargain) is some(flaw) { fail flaw }
   stretch = @stretch()
-  refusers = poll(offer, @terms(), you_agree, edit @rng)
+  refusers = poll(offer, bargain, you_agree, edit @rng)
   outcome: Outcome = if refusers.size() == 0 {
-    @sore = still_sore(@sore, offer, @terms())
+    prove every household: Household { not refusers.has(household) }
+    prove every household: Household { not must_refuse(household, offer, terms) }
     for seat in 0..household_count { @portions[seat] += offer.shares[seat] }
     @crossed += 1
     @reward = if @crossed < @road.size { @road[@crossed].place.reward } else { 0 }
     :hauled
   } else {
-    if refusers.has(:you) { @sore.seats[Int(@speaker)] = true }
     pecked = peck(@reward)
     @reward -= pecked
     @pecked += pecked
     :refused(Refusal { refusers, pecked })
   }
 
-  @log.push(Entry { stretch, speaker: @speaker, offer, outcome })
+  entry = Entry { stretch, speaker: @speaker, offer, outcome }
+  @sore = sore_after(@sore, entry, bargain)
+  proof grudges_follow_the_log(@log, entry, @village)
+  @log.push(entry)
   @speaker = @speaker.next()
   outcome
 }
