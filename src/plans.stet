@@ -28,6 +28,10 @@ fn wages_offered(terms: Terms) -> Shares {
   claim every household: Household { result[Int(household)] <= asking_price(terms, household) }
   claim result.sum() <= terms.reward
 
+  // They leave enough for the speaker's own price, whomever it hires.
+  claim result.sum() - result[Int(terms.speaker)] + asking_price(terms, terms.speaker)
+    <= terms.reward
+
   prices = asking_prices(terms)
   temper = temper_of(terms.speaker)
   var wages: Shares = [0; household_count]
@@ -166,6 +170,10 @@ pub fn computer_offer(game: Game) -> Offer {
     else panic("every household has a crew on every stretch, and every price can be paid")
 }
 
+spec fn can_cross_without_you(crew: Crew, terms: Terms) -> Bool {
+  crew.has(terms.speaker) and not crew.has(:you) and crews.is_fit(crew, terms.village, terms.needs)
+}
+
 // Returns the offer that the speaker would make among the crews without the player, if there's one.
 pub fn fallback(game: Game) -> Offer? {
   require not game.is_home()
@@ -184,7 +192,23 @@ pub fn fallback(game: Game) -> Offer? {
     }
   }
 
-  choices(game, wages_offered(game.terms())).first_where(offer => not offer.crew.has(:you))
+  // It never leaves the speaker short of its own price.
+  claim if result is some(offer) {
+    offer.share(game.speaker) >= asking_price(game.terms(), game.speaker)
+  }
+
+  // The player is only told "can't do without you" if no crew of the speaker's could.
+  claim every crew: Crew {
+    if can_cross_without_you(crew, game.terms()) { result is not none }
+  }
+
+  wages = wages_offered(game.terms())
+  prove every crew: Crew {
+    wage_bill(crew, wages, game.speaker) <= wages.sum() - wages[Int(game.speaker)]
+  }
+
+  proof a_lean_crew_will_do(game.terms())
+  choices(game, wages).first_where(offer => not offer.crew.has(:you))
 }
 
 // The owner's percentages, spelled out so as to share nothing with the tempers.

@@ -14,10 +14,22 @@ proof fn has_a_lean_crew(terms: Terms) {
   }
 }
 
+proof fn a_lean_crew_will_do(terms: Terms) {
+  claim every crew: Crew {
+    if can_cross_without_you(crew, terms) {
+      any lean: Crew { has_none_to_spare(lean, terms) and not lean.has(:you) }
+    }
+  } by {
+    send_spares_home(crew, terms)
+  }
+}
+
 proof fn send_spares_home(crew: Crew, terms: Terms) {
   require crew.has(terms.speaker), crews.is_fit(crew, terms.village, terms.needs)
   decreases crew.size()
-  claim any lean: Crew { has_none_to_spare(lean, terms) }
+  claim any lean: Crew {
+    has_none_to_spare(lean, terms) and (crew.has(:you) or not lean.has(:you))
+  }
 
   spare = Household.all.first_where(
     partner => crew.has(partner)
