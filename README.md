@@ -79,6 +79,8 @@ These hold for every seed, and whatever you type.
 - The log gains one entry for each offer that's put, with its stretch, speaker, crew, shares and
   fate, and is never rewritten. Its entries add up to each portion, and to what the birds took.
   Printing the log is only tested.
+- An offer that's replaced after your ask or bid is logged as withdrawn, just before its replacement,
+  and no other is. Withdrawing changes nothing but the log. Which bird is named next is only tested.
 
 **Prices**
 - A household's count is the number of crews, out of all that there are, that can cross with it and
@@ -92,24 +94,40 @@ These hold for every seed, and whatever you type.
 
 **Your answers.** These start from the command that your line was read as. Reading it is only
 tested, and so is that the screen shows the offer that you're answering.
-- You haul only after a yes to that very offer, a bid of just that share, or an offer of your own.
-  One line agrees to one offer at most.
+- You haul only after a yes to that very offer, an ask or a bid of just that share, or an offer of
+  your own. One line agrees to one offer at most.
 - Your own offer has just the households that you named, at the shares that you gave, or else at
   their prices. Unless you gave your own share too, you keep all the rest.
-- A no to an offer sinks it, and you're never down as refusing one otherwise.
+- A no to an offer sinks it, and so does an ask that a speaker with no fallback won't pay. You're
+  never down as refusing one otherwise.
+- If the speaker pays your ask, the new offer is put with your yes. If it doesn't, and it has a
+  fallback, that's put at once.
 - If the speaker finds a better offer for your bid, that one is put to its crew. If it doesn't, or
   you stand aside, the planned one is.
 - A move that fits the question and the rules is always played. Any other line but `quit` leaves the
-  game, its dice and the question as they were. That includes a bid above the reward.
+  game, its dice and the question as they were. That includes a bid or an ask above the reward, an
+  ask that isn't above your share, and an ask to a sore speaker.
 
 **The computer households**
 - Every household has a crew on every stretch, so a computer speaker always has an offer to make,
-  and it keeps the rules. That's the offer that's put, unless your bid changes it.
+  and it keeps the rules. That's the offer that's put, unless your ask or bid changes it, or the
+  speaker is sore and has a fallback.
 - Of the crews with no partner to spare, a speaker hires the cheapest at its wages, and between
   equals the poorest. A wage is never above the partner's price. How far below is only tested.
 - A speaker finds a better offer for your bid if, and only if, such a crew with you in it would leave
   it more. It then hires the cheapest of those, though which of two equals isn't proved.
-- You're only denied a bid when the speaker would take none, not even 0.
+- When a speaker's first offer leaves you out, you're only denied a bid if it's sore, or would take
+  none, not even 0.
+
+**Asking and soreness**
+- A speaker has a fallback if, and only if, some crew could cross with it and without you. It's
+  chosen like any other offer, among the crews without you, and leaves the speaker at least its price.
+- A speaker pays an ask if, and only if, it would keep both its price and what any fallback leaves
+  it, less its give. The crew and the other partners' shares then stay as they were, and the shares
+  still add up exactly.
+- A household is sore exactly when you've refused an offer of its own, and it hasn't since hauled on
+  one of yours for more than its price at the time.
+- A sore speaker puts its fallback if it has one, and never hears a bid.
 
 **No game panics,** and the households' bargaining always comes to a question for you, or to the
 end. This assumes that memory doesn't run out, and that reading and printing don't panic.
@@ -118,6 +136,8 @@ end. This assumes that memory doesn't run out, and that reading and printing don
 - The printed text. Tests play whole games, and compare the counts and prices on the screen with a
   plain model, and the strengths, needs and rewards with the game's. test/play.py plays the built
   program, and checks the closing log, the portions and the winner against what was said in play.
+  It also checks who is shown as sore, and who is said to forgive you.
+- The line that names the fallback's crew, and which message a mistaken ask gets.
 - Dealing the strengths, how much each stretch needs, and who speaks first.
 - That you aren't asked for a bid when none would be taken.
 - The command line, passing your lines to the game, and the end of the input.

@@ -242,6 +242,7 @@ fn Session.undercut(edit self, planned: Offer, bid: Morsels) {
   @advance()
 }
 
+// The player gets one ask, so the offer is settled whatever the speaker says to it.
 fn Session.haggle(edit self, shown: Offer, share: Morsels) {
   proved require @turn == :your_answer(shown) and share > shown.share(:you)
 
