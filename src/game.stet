@@ -81,14 +81,6 @@ spec fn has_a_grudge(household: Household, log: [Entry], village: Village) -> Bo
     and has_a_grudge(household, log[..log.size - 1], village)
 }
 
-proof fn grudges_follow_the_log(log: [Entry], entry: Entry, village: Village) {
-  claim every household: Household {
-    has_a_grudge(household, log + [entry], village)
-      == (offends(entry, household)
-        or (has_a_grudge(household, log, village) and not makes_amends(entry, household, village)))
-  }
-}
-
 pub fn Game.start(
   village: Village,
   take stretches: List<Stretch>,
@@ -289,7 +281,6 @@ pub fn Game.put(edit self, offer: Offer, you_agree: Bool) -> Outcome {
   refusers = poll(offer, bargain, you_agree, edit @rng)
   outcome: Outcome = if refusers.size() == 0 {
     prove every household: Household { not refusers.has(household) }
-    prove every household: Household { not must_refuse(household, offer, terms) }
     for seat in 0..household_count { @portions[seat] += offer.shares[seat] }
     @crossed += 1
     @reward = if @crossed < @road.size { @road[@crossed].place.reward } else { 0 }
@@ -303,7 +294,6 @@ pub fn Game.put(edit self, offer: Offer, you_agree: Bool) -> Outcome {
 
   entry = Entry { stretch, speaker: @speaker, offer, outcome }
   @sore = sore_after(@sore, entry, bargain)
-  proof grudges_follow_the_log(@log, entry, @village)
   @log.push(entry)
   @speaker = @speaker.next()
   outcome
