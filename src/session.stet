@@ -221,6 +221,7 @@ fn Session.propose(edit self, hires: [Hire]) {
 // The replacement is put at once. If the player is in it, the counteroffer was their yes.
 fn Session.put_instead(edit self, waiting: Offer, counteroffer: Counteroffer, replacement: Offer) {
   proved require not @game.is_over() and offers.is_sound(replacement, @game.terms())
+  claim every at in (old @game.log.size)..@game.log.size { not is_refused_by_you(@game.log[at]) }
 
   @game.withdraw(waiting, counteroffer)
   @say(view.proposal(replacement, @game.terms()))
