@@ -1,9 +1,12 @@
 # Notes
 
 ## Open questions about the spec
-- **Is `ask 5000` malformed, or above the reward?** Any whole number counts as well formed, however
-  large, so it gets `Ask for more than…`. `ask -1` and `ask 1.5` are malformed. The alternative is to
-  read it just as `bid` does, which calls anything above 1,000 malformed.
+- **Should a sore household refuse its own asking price, when that's under a tenth?** The ticket on
+  scraps says that it refuses anything under a tenth. But rule 3, which the ticket doesn't name, and
+  the welcome both say that its price is never refused, and SPEC.md says so of anything above it. So
+  rule 3 wins: on seed 1, after `no`, sore Ember asks 4 of 48, and it takes 4 but refuses 3 as scraps.
+  One whose price is 0 even hauls for nothing. The alternatives are to make an exception to rule 3,
+  SPEC.md, the welcome and `crews`, or to raise a sore household's price to a tenth, against rule 4.
 
 ## Rules that must always hold
 1. Promised shares are whole morsels, go only to the crew, and add up exactly to the reward on offer.
@@ -18,6 +21,8 @@
 8. My ask changes no other partner's share, unless the speaker turns to its fallback. The shares
    still add up exactly, and the speaker keeps at least its asking price.
 9. A household is sore exactly when I've refused an offer of its own and it hasn't forgiven me since.
+10. A household that isn't sore answers every offer by its price, its temper and the dice alone.
+11. Only an offer of my own is ever refused as scraps.
 
 ## Other rules
 - Each household has 12 points of strength, from 1 to 7 in each of wading, pulling and balance.
@@ -47,6 +52,8 @@
 - An ask is a typing mistake if its share is missing or malformed; or else if no offer awaits the
   player's answer, or the speaker is sore; or else if it isn't above the offered share, or is above
   what's left of the reward.
+- Any whole number is a well-formed ask, however large, so `ask 5000` gets `Ask for more than…`.
+  `ask -1` and `ask 1.5` are malformed.
 - A player who's left out gets one bid, which is taken if the speaker would then keep more. A bid
   that isn't taken is no refusal, so the birds get nothing. The player isn't asked if even a bid of
   0 would fail, or if the speaker is sore.
@@ -54,7 +61,12 @@
 - A speaker turns sore when the player refuses its offer, even if others refuse too. Standing aside
   and failed bids offend nobody.
 - A sore speaker puts its fallback without asking the player. With no fallback, it offers the player
-  a place as usual, but won't haggle. Soreness changes no price, and no answer to an offer.
+  a place as usual, but won't haggle. Soreness changes no price.
+- A sore household always refuses the player's own offer of scraps: a share that's under a tenth of
+  what the birds have left, and under its price too (rule 3). It answers any other offer as usual,
+  including a computer speaker's after an ask or a bid.
+- Each household that refuses scraps says so, in seating order, before the line that names all who
+  refuse. It's an ordinary refusal, and the dice are drawn as usual, for that household too.
 - A household stays sore, across stretches, until it hauls on the player's own offer for more than
   its asking price.
 - The log lists an offer that's replaced after an ask or a bid as withdrawn, before its replacement.
