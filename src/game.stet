@@ -143,7 +143,20 @@ pub fn asking_price(terms: Terms, household: Household) -> Morsels {
   Power.count(terms.village, terms.needs).asking_price(household, terms.reward)
 }
 
-// Asks each of the crew but the speaker, and returns those who refuse.
+// Whether the household is sore, and is offered scraps by the player. Its asking price is never
+// scraps, however small that is.
+pub fn Game.scorns(self, household: Household, offer: Offer) -> Bool {
+  require not @is_home()
+
+  share = offer.share(household)
+  @speaker == :you
+    and @sore.has(household)
+    and offer.crew.without(:you).has(household)
+    and 10 * share < @reward
+    and share < asking_price(@terms(), household)
+}
+
+// Asks each of the crew but the speaker, and returns those who refuse, leaving grudges aside.
 fn poll(offer: Offer, terms: Terms, you_agree: Bool, edit rng: random.Rng) -> Crew {
   claim every household: Household {
     result.has(household) == false or may_refuse(household, offer, terms, you_agree)
@@ -278,7 +291,13 @@ pub fn Game.put(edit self, offer: Offer, you_agree: Bool) -> Outcome {
   bargain = @terms()
   if offer.flaw(bargain) is some(flaw) { fail flaw }
   stretch = @stretch()
-  refusers = poll(offer, bargain, you_agree, edit @rng)
+
+  // Those who scorn the offer are polled too, so that a grudge changes nobody else's dice.
+  var refusers = poll(offer, bargain, you_agree, edit @rng)
+  for seat, household in Household.all {
+    if @scorns(household, offer) { refusers.seats[seat] = true }
+  }
+
   outcome: Outcome = if refusers.size() == 0 {
     prove every household: Household { not refusers.has(household) }
     for seat in 0..household_count { @portions[seat] += offer.shares[seat] }

@@ -205,6 +205,88 @@ test "a sore speaker with no fallback offers a place, but won't haggle" {
     == ["You refuse. Two finches land like thunder: 24 morsels gone, 96 left.", ""]
 }
 
+test "a sore household refuses 5 of 60 as scraps, and it's an ordinary refusal" {
+  var session = seeded_session(65, ["no", "no"])
+  expect session.reply_to("offer clover 7 dewdrop 5").lines()[..4] == [
+    "You offer: You 48, Clover 7, Dewdrop 5 (pulling 16).",
+    "Dewdrop is sore, and won't haul for scraps.",
+    "Dewdrop refuses. A robin strolls up: 12 morsels gone, 48 left.",
+    "Acorn offers: Acorn 33, Clover 3, Dewdrop 8, Ember 4 (pulling 17).",
+  ]
+  expect session.game.sore.members() == [:dewdrop]
+  expect session.reply_to("quit").contains(
+    "  You offer: You 48, Clover 7, Dewdrop 5\n    -> refused by Dewdrop; birds took 12\n"
+  )
+}
+
+test "6 of 60 isn't scraps" {
+  var session = seeded_session(65, ["no", "no"])
+  expect session.reply_to("offer clover 7 dewdrop 6").lines()[..2] == [
+    "You offer: You 47, Clover 7, Dewdrop 6 (pulling 16).",
+    "Agreed! The crumb crosses Molehill Rise. You earn 47 morsels.",
+  ]
+}
+
+test "scraps go by what the birds have left, so 4 of 48 is scraps and 5 isn't" {
+  var session = seeded_session(33, ["no"])
+  expect session.reply_to("offer clover 17 ember 4").lines()[1..3] == [
+    "Ember is sore, and won't haul for scraps.",
+    "Ember refuses. Two finches land like thunder: 10 morsels gone, 38 left.",
+  ]
+
+  session = seeded_session(33, ["no"])
+  expect session.reply_to("offer clover 17 ember 5").lines()[1]
+    == "Agreed! The crumb crosses Puddle Flats. You earn 26 morsels."
+}
+
+test "those who scorn scraps say so in seating order, and then all who refuse are named" {
+  var session = seeded_session(30, ["no", "no"])
+  expect session.reply_to("offer ember 3 dewdrop 3 bramble 5 acorn 7").lines()[..4] == [
+    "You offer: You 20, Acorn 7, Bramble 5, Dewdrop 3, Ember 3 (wading 22).",
+    "Dewdrop is sore, and won't haul for scraps.",
+    "Ember is sore, and won't haul for scraps.",
+    "Acorn, Dewdrop and Ember refuse. A robin strolls up: 8 morsels gone, 30 left.",
+  ]
+}
+
+test "a partner who's asked after a refusal of scraps answers as it would have" {
+  // Ember's 7 is a gamble, which would go the other way on Dewdrop's dice.
+  var session = seeded_session(106, ["no", "no"])
+  expect session.reply_to("offer dewdrop 5 ember 7").lines()[1..3] == [
+    "Dewdrop is sore, and won't haul for scraps.",
+    "Dewdrop refuses. A robin strolls up: 12 morsels gone, 48 left.",
+  ]
+}
+
+test "a household that isn't sore may haul for under a tenth" {
+  var session = seeded_session(4, ["no", "no"])
+  expect session.reply_to("offer acorn 8 clover 4 ember 9").lines()[1..3]
+    == ["Agreed! The crumb crosses Molehill Rise. You earn 27 morsels.", "Ember forgives you."]
+}
+
+test "a sore household may haul for under a tenth on a computer's offer, even after an ask" {
+  var session = seeded_session(98, ["no"])
+  expect session.game.sore.members() == [:dewdrop] and session.game.reward == 48
+  expect session.reply_to("ask 7").lines()[..3] == [
+    "Ember sighs, and finds you 7.",
+    "Ember offers: Ember 35, You 7, Clover 3, Dewdrop 3 (wading 9).",
+    "Agreed! The crumb crosses Puddle Flats. You earn 7 morsels.",
+  ]
+}
+
+test "a sore household takes its asking price or more, even if that's under a tenth" {
+  // Of 48, sore Ember asks for 4 on seed 1, and for nothing on seed 21.
+  (seed, line, answer) = each(
+    (1, "offer b c a e 4", "Agreed!"),
+    (1, "offer b c a e 3", "Ember is sore, and won't haul for scraps."),
+    (21, "offer b c d e", "Agreed!"),
+    (21, "offer b c d e 1", "Agreed!"),
+  )
+  var session = seeded_session(u64(seed), ["no"])
+  expect session.game.sore.members() == [:ember] and session.game.reward == 48
+  expect session.reply_to(line).lines()[1].starts_with(answer)
+}
+
 test "a low enough bid wins a place in the crew" {
   var session = sample_session(:clover)
   expect session.reply_to("bid 17").lines()[..3] == [
@@ -354,6 +436,15 @@ fn audit(game: Game) {
       crews = able_crews(game.village, entry.stretch.needs)
       expect entry.offer.crew.has(:you)
         == crews.all(crew => crew.has(0) or not crew.has(Int(entry.speaker)))
+    }
+
+    // A sore partner refuses the player's scraps.
+    for seat in 1..6 {
+      share = entry.offer.shares[seat]
+      is_scraps = share < reward.ceil_div(10) and share < prices[seat]
+      if entry.speaker == :you and sore[seat] and entry.offer.crew.seats[seat] and is_scraps {
+        expect entry.outcome is :refused(refusal) and refusal.refusers.seats[seat]
+      }
     }
 
     match entry.outcome {

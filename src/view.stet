@@ -131,6 +131,12 @@ pub fn proposal(offer: Offer, terms: Terms) -> Text {
   "{subject([terms.speaker], "offer")}: {division(offer, terms.speaker)} ({strength})."
 }
 
+// Returns a line for each household that's about to refuse this offer as scraps.
+pub fn scorn(game: Game, offer: Offer) -> List<Text> {
+  scorners = Household.all.filter(household => game.scorns(household, offer))
+  scorners.map(household => "{household.title} is sore, and won't haul for scraps.")
+}
+
 // Tells the player what the speaker would do without them.
 pub fn alternative(fallback: Offer?, speaker: Household) -> Text {
   offer = fallback else return "{speaker.title} can't do without you."

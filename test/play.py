@@ -118,7 +118,7 @@ def play(seed):
         elif line.startswith("> You're left out"):
             reply = "bid 8"
 
-        if re.match(r".* refuses?\. ", line):
+        if re.match(r".* refuses?\. ", line) or line.endswith("won't haul for scraps."):
             assert not lines[-2].startswith("You offer"), (seed, "an asking price was refused")
         if reply:
             print(reply, file=game.stdin, flush=True)
