@@ -63,8 +63,19 @@ counts as a no. The log lists an offer that's replaced after your ask or bid as 
 Refuse an offer, and its speaker turns sore, which the price table shows. A sore speaker always puts
 its fallback, and won't hear a bid. If it can't do without you, it offers you a place, but won't
 haggle. It stays sore, from stretch to stretch, until it hauls on an offer of yours for more than its
-asking price. Soreness changes no price, and no household's answer to an offer. Standing aside and
-failed bids offend nobody.
+asking price. Soreness changes no price. Standing aside and failed bids offend nobody.
+
+A sore household won't haul for *scraps* on an offer of yours: less than a tenth of what the birds
+have left of the reward. So 5 of 60 is scraps, and 6 isn't. This is seed 65, after `no` and `no`:
+
+    offer clover 7 dewdrop 5
+    You offer: You 48, Clover 7, Dewdrop 5 (pulling 16).
+    Dewdrop is sore, and won't haul for scraps.
+    Dewdrop refuses. A robin strolls up: 12 morsels gone, 48 left.
+
+That's no gamble, whatever its temper. It's an ordinary refusal, and the household stays sore. But
+it never refuses its asking price or more, even if that's less than a tenth. It answers any other
+offer as usual, including a computer speaker's after your ask or bid.
 
 ## What's proved
 These hold for every seed, and whatever you type.

@@ -47,4 +47,8 @@ pub const commands = """
   Refuse an offer, and its speaker turns sore. A sore household leaves you out of
   its offers whenever it can, and hears no bid and no ask. It forgives you when it
   hauls on an offer of yours for more than its asking price.
+
+  Until then, it always refuses an offer of yours that gives it scraps: less than
+  a tenth of what the birds have left of the reward. But it never refuses its
+  asking price, even if that's less than a tenth.
   """

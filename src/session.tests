@@ -384,7 +384,7 @@ test "looking at a page changes nothing" {
 
 test "the help explains asking and soreness, and keeps the percentages to itself" {
   help_page = sample_session(:you).page(:help)
-  expect help_page.contains(each("ask 24", "turns sore", "forgives you"))
+  expect help_page.contains(each("ask 24", "turns sore", "forgives you", "scraps", "a tenth"))
   expect not help_page.contains(each("%", "percent", "30", "70", "90"))
 }
 
