@@ -139,6 +139,10 @@ tested, and so is that the screen shows the offer that you're answering.
 - A household is sore exactly when you've refused an offer of its own, and it hasn't since hauled on
   one of yours for more than its price at the time.
 - A sore speaker puts its fallback if it has one, and never hears a bid.
+- A sore partner always refuses an offer of your own that gives it less than a tenth of what the
+  birds have left, and less than its price. Nobody's soreness changes when your offer is refused.
+- Every other answer to an offer, and the dice, are just what they'd be if nobody were sore. So a
+  computer's offer is never refused as scraps.
 
 **No game panics,** and the households' bargaining always comes to a question for you, or to the
 end. This assumes that memory doesn't run out, and that reading and printing don't panic.
@@ -148,7 +152,8 @@ end. This assumes that memory doesn't run out, and that reading and printing don
   plain model, and the strengths, needs and rewards with the game's. test/play.py plays the built
   program, and checks the closing log, the portions and the winner against what was said in play.
   It also checks who is shown as sore, and who is said to forgive you.
-- The line that names the fallback's crew, and which message a mistaken ask gets.
+- The line that names the fallback's crew, the lines about scraps, and which message a mistaken ask
+  gets.
 - Dealing the strengths, how much each stretch needs, and who speaks first.
 - That you aren't asked for a bid when none would be taken.
 - The command line, passing your lines to the game, and the end of the input.

@@ -143,10 +143,23 @@ pub fn asking_price(terms: Terms, household: Household) -> Morsels {
   Power.count(terms.village, terms.needs).asking_price(household, terms.reward)
 }
 
+// The player offers a sore partner less than a tenth of the reward, and less than its price.
+spec fn is_offered_scraps(household: Household, offer: Offer, game: Game) -> Bool {
+  seat = Int(household)
+  not game.is_home()
+    and game.speaker == :you
+    and household != :you
+    and game.sore.seats[seat]
+    and offer.crew.seats[seat]
+    and offer.shares[seat] < game.reward.ceil_div(10)
+    and offer.shares[seat] < asking_price(game.terms(), household)
+}
+
 // Whether the household is sore, and is offered scraps by the player. Its asking price is never
 // scraps, however small that is.
 pub fn Game.scorns(self, household: Household, offer: Offer) -> Bool {
   require not @is_home()
+  claim result == is_offered_scraps(household, offer, self)
 
   share = offer.share(household)
   @speaker == :you
@@ -158,6 +171,8 @@ pub fn Game.scorns(self, household: Household, offer: Offer) -> Bool {
 
 // Asks each of the crew but the speaker, and returns those who refuse, leaving grudges aside.
 fn poll(offer: Offer, terms: Terms, you_agree: Bool, edit rng: random.Rng) -> Crew {
+  claim never panics
+  claim terminates
   claim every household: Household {
     result.has(household) == false or may_refuse(household, offer, terms, you_agree)
   }
@@ -182,6 +197,15 @@ fn poll(offer: Offer, terms: Terms, you_agree: Bool, edit rng: random.Rng) -> Cr
   }
 
   refusers
+}
+
+// Who would refuse if nobody were sore, and the dice that would be left.
+spec fn without_grudges(offer: Offer, game: Game, you_agree: Bool) -> (Crew, random.Rng) {
+  require not game.is_home()
+
+  var rng = game.rng
+  refusers = poll(offer, game.terms(), you_agree, edit rng)
+  (refusers, rng)
 }
 
 spec fn may_refuse(household: Household, offer: Offer, terms: Terms, you_agree: Bool) -> Bool {
@@ -277,6 +301,22 @@ pub fn Game.put(edit self, offer: Offer, you_agree: Bool) -> Outcome {
   claim if succeeds and result is :hauled {
     every household: Household { not must_refuse(household, offer, terms) }
   }
+
+  // Those who are offered scraps refuse. All the others answer, and the dice fall, just as if
+  // nobody were sore.
+  spec usual = without_grudges(offer, old self, you_agree)
+  claim if succeeds {
+    identical(@rng, usual.1) and every household: Household {
+      (result is :refused(refusal) and refusal.refusers.has(household))
+        == (usual.0.has(household) or is_offered_scraps(household, offer, old self))
+    }
+  }
+
+  // A grudge never sinks a computer's offer.
+  claim if succeeds and terms.speaker != :you { (result is :hauled) == (usual.0.size() == 0) }
+
+  // Whoever was sore stays sore when the player's offer is refused, and nobody else turns sore.
+  claim if succeeds and terms.speaker == :you and result is :refused(_) { @sore == old @sore }
 
   // The log names the player among those who refused whenever the player was asked and said no.
   claim if succeeds and offer.crew.has(:you) and terms.speaker != :you and not you_agree {
