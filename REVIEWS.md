@@ -1,0 +1,31 @@
+# Reviews
+
+## 2027-01-07, at f961b7d: no bug found
+
+### What I tried
+- **10,000 whole games** of the built program, against a separate model. It checked each price table,
+  offer, fallback, ask, bid and line about soreness, who could refuse, the log, the portions and the
+  winner. Asks and bids were at the most that would be taken and one more, and shares were around
+  each price and each tenth. Typing mistakes and pages were mixed in. The games included ties, a
+  household that hauls alone, rewards eaten to nothing and the largest seed. Nothing differed.
+- **What's only tested.** Over 6,000 seeds, the needs and the first speaker keep to NOTES.md, and so
+  do the odds of a refusal in 2,134 low offers. The 16 given cases match byte for byte.
+- **Odd input:** CR LF, tabs, commas, signs, NUL, bytes that aren't text, a name given twice, bad
+  seeds, a closed input, and the game piped into itself. A 200 MB line, 20 MB of random bytes and
+  200,000 `log` commands each took under a second.
+
+### For the owner to decide
+**A sore household still hauls for scraps if its price is that low, and may even forgive you for
+them.** This is the open question in NOTES.md, and README.md and `help` describe the exception, so I
+don't count it as a bug. The ticket says to refuse anything under a tenth, but SPEC.md says that an
+offer above the price is never refused.
+- On seed 21, type `no`, then `offer clover 12 dewdrop 12 ember 0`. Sore Ember hauls for 0 of 48.
+- With `ember 1` in its place, it hauls for 1 of 48, and the game says `Ember forgives you.` NOTES.md
+  doesn't spell out this side of the question.
+- It's common. For a player who refuses every offer and hires the cheapest crew at its prices, a sore
+  partner hauled for under a tenth 936 times in 1,000 games.
+
+### What's called proved
+Two slips pass `stet prove` in a scratch copy: looking up the wrong household in
+`Game.is_speaker_sore`, and ending the game with 4 morsels left in `Game.is_over`. The claims share
+both helpers with the code. Both are right today, but only tests and play show that.
