@@ -78,82 +78,87 @@ it never refuses its asking price or more, even if that's less than a tenth. It 
 offer as usual, including a computer speaker's after your ask or bid.
 
 ## What's proved
-These hold for every seed, and whatever you type.
+These hold for every seed, and whatever you type. They're about the game behind the screen: reading
+your line as a command, and printing what happens, are only tested.
 
 **Offers**
-- An offer is put to its crew if, and only if, its shares are whole morsels that go only to the crew
-  and add up exactly to the reward, and the crew includes the speaker and meets the stretch's needs.
-  Any other offer changes nothing.
+- An offer is put to its crew if, and only if, it keeps these rules. The crew includes the speaker
+  and meets the stretch's needs. The shares are whole morsels, go only to the crew, and add up
+  exactly to the reward. Any other offer changes nothing.
 - A deal moves the crumb one stretch, and pays each household just what it was promised. A refusal
   moves nothing, pays nobody and gives the birds a fifth, rounded up. Either way, the turn moves on.
 - The portions, what the birds took and what's on offer add up to the rewards of the road so far.
 - The log gains one entry for each offer that's put, with its stretch, speaker, crew, shares and
   fate, and is never rewritten. Its entries add up to each portion, and to what the birds took.
-  Printing the log is only tested.
 - An offer that's replaced after your ask or bid is logged as withdrawn, just before its replacement,
-  and no other is. Withdrawing changes nothing but the log. Which bird is named next is only tested.
+  and no other is. Withdrawing changes nothing but the log.
 
 **Prices**
-- A household's count is the number of crews, out of all that there are, that can cross with it and
-  couldn't without it. The prices divide what the birds have left in proportion to the counts,
-  rounded down, so the reward can pay all six at once.
-- A computer household never refuses an offer at or above its price, and never hauls as a partner
-  for less than its temper allows. A deal only fails if a partner refuses. The odds in between are
-  only tested.
-- The "asks" cell in each row of the table is the price that the household goes by. Laying out the
-  table is only tested, and so are the prices in the prompt and in the list of crews.
+- A household is vital once for each possible crew that can cross with it, and couldn't without it.
+  The prices divide what the birds have left in proportion to those counts, rounded down, so the
+  reward can pay all six at once.
+- A computer household never refuses an offer at or above its price. As a partner, it never hauls for
+  less than its price minus its give. The odds in between are only tested.
+- A deal only fails if a partner refuses.
+- The price that goes into the table's "asks" column is the one that the household goes by.
 
-**Your answers.** These start from the command that your line was read as. Reading it is only
-tested, and so is that the screen shows the offer that you're answering.
+**Your answers**
 - You haul only after a yes to that very offer, an ask or a bid of just that share, or an offer of
   your own. One line agrees to one offer at most.
-- Your own offer has just the households that you named, at the shares that you gave, or else at
-  their prices. Unless you gave your own share too, you keep all the rest.
-- A no to an offer sinks it, and so does an ask that a speaker with no fallback won't pay. You're
-  never down as refusing one otherwise.
+- Your own offer has just you and the households that you named, at the shares that you gave, or else
+  at their prices. Unless you gave your own share too, you keep all the rest.
+- Your no sinks an offer, and so does an ask that a speaker with no fallback won't pay. Nothing else
+  counts as your refusal.
 - If the speaker pays your ask, the new offer is put with your yes. If it doesn't, and it has a
   fallback, that's put at once.
-- If the speaker finds a better offer for your bid, that one is put to its crew. If it doesn't, or
-  you stand aside, the planned one is.
-- A move that fits the question and the rules is always played. Any other line but `quit` leaves the
-  game, its dice and the question as they were. That includes a bid or an ask above the reward, an
-  ask that isn't above your share, and an ask to a sore speaker.
+- If the speaker takes your bid, its new offer is put. If it doesn't, or you stand aside, its first
+  offer is.
+- A move that fits the question and the rules is always played.
+- Any other line but `quit` costs you nothing: the game, its dice and the question stay as they were.
+  So it's safe to bid or ask above the reward, to ask for no more than you were offered, or to ask a
+  sore speaker.
 
 **The computer households**
-- Every household has a crew on every stretch, so a computer speaker always has an offer to make,
-  and it keeps the rules. That's the offer that's put, unless your ask or bid changes it, or the
-  speaker is sore and has a fallback.
-- Of the crews with no partner to spare, a speaker hires the cheapest at its wages, and between
-  equals the poorest. A wage is never above the partner's price. How far below is only tested.
-- A speaker finds a better offer for your bid if, and only if, such a crew with you in it would leave
-  it more. It then hires the cheapest of those, though which of two equals isn't proved.
-- When a speaker's first offer leaves you out, you're only denied a bid if it's sore, or would take
-  none, not even 0.
+- Every household has a crew on every stretch, so a computer speaker always has an offer that keeps
+  the rules.
+- A speaker never offers a partner more than that partner's price, except for a share that you asked
+  or bid. How far below the price it goes is only tested.
+- Of the crews with no partner to spare, it hires the one that leaves it most. Between equals, it
+  hires the one that has earned least so far. That's the offer that's put, unless your ask or bid
+  changes it, or the speaker is sore and has a fallback.
+- It takes your bid if, and only if, it would keep more by hiring you in a crew with no partner to
+  spare. It then hires the crew of that kind that leaves it most. Which of two equals isn't proved.
+- When its first offer leaves you out, you're only denied a bid if it's sore, or would take none, not
+  even 0.
 
 **Asking and soreness**
 - A speaker has a fallback if, and only if, some crew could cross with it and without you. It's
-  chosen like any other offer, among the crews without you, and leaves the speaker at least its price.
-- A speaker pays an ask if, and only if, it would keep both its price and what any fallback leaves
-  it, less its give. The crew and the other partners' shares then stay as they were, and the shares
-  still add up exactly.
+  chosen like any other offer, among the crews without you. It leaves the speaker at least its price.
+- A speaker pays an ask if, and only if, it would keep at least its price, and at least what any
+  fallback would leave it minus its give. The crew and the other partners' shares then stay as they
+  were, and the shares still add up exactly.
 - A household is sore exactly when you've refused an offer of its own, and it hasn't since hauled on
   one of yours for more than its price at the time.
-- A sore speaker puts its fallback if it has one, and never hears a bid.
+- A sore speaker puts its fallback if it has one, and hears no bid and no ask. Looking up whether the
+  speaker is sore is only tested, for this rule and the ones above.
 - A sore partner always refuses an offer of your own that gives it less than a tenth of what the
   birds have left, and less than its price. Nobody's soreness changes when your offer is refused.
-- Every other answer to an offer, and the dice, are just what they'd be if nobody were sore. So a
+- Apart from that, the partners answer an offer, and the dice fall, just as if nobody were sore. So a
   computer's offer is never refused as scraps.
 
-**No game panics,** and the households' bargaining always comes to a question for you, or to the
-end. This assumes that memory doesn't run out, and that reading and printing don't panic.
+**The game never crashes,** and the households' bargaining always comes to a question for you, or to
+the end. This assumes that memory doesn't run out, and that reading and printing don't crash.
 
 ## What's only tested
-- The printed text. Tests play whole games, and compare the counts and prices on the screen with a
-  plain model, and the strengths, needs and rewards with the game's. test/play.py plays the built
-  program, and checks the closing log, the portions and the winner against what was said in play.
-  It also checks who is shown as sore, and who is said to forgive you.
-- The line that names the fallback's crew, the lines about scraps, and which message a mistaken ask
-  gets.
+- Reading: the command line, what your line is taken to mean, and the end of the input.
+- The printed text. That includes the offer that you're shown, the prices in the prompt and in
+  `crews`, the layout of the tables, the log, the fallback's crew, the lines about scraps, which bird
+  is named, and which message a mistake gets.
+- That the game goes on until the crumb is home or the birds have eaten a whole reward, and who wins.
 - Dealing the strengths, how much each stretch needs, and who speaks first.
 - That you aren't asked for a bid when none would be taken.
-- The command line, passing your lines to the game, and the end of the input.
+
+Tests play whole games, and compare the counts and prices on the screen with a plain model, and the
+strengths, needs and rewards with the game's. test/play.py plays the built program, and checks the
+closing log, the portions and the winner against what was said in play. It also checks who is shown
+as sore, and who is said to forgive you.
