@@ -29,3 +29,30 @@ offer above the price is never refused.
 Two slips pass `stet prove` in a scratch copy: looking up the wrong household in
 `Game.is_speaker_sore`, and ending the game with 4 morsels left in `Game.is_over`. The claims share
 both helpers with the code. Both are right today, but only tests and play show that.
+
+## 2027-01-07, at c9a311b: no bug found
+
+A second review of the same code, looking where the first didn't.
+
+### What I tried
+- **The pages, in the middle of play.** At each of 36,498 prompts in 3,000 games, I checked `prices`,
+  `road`, the portions in `log` and the prompt against what had been said so far, and `crews` on my
+  turns. I typed back 4,932 lines from `crews`, 2,849 of them with a sore partner. Each was agreed,
+  and left me what it said. Reading the pages changed nothing in the game.
+- **The ticket's "as today".** The same games, on the build from before scraps (6d41d0c), match line
+  for line until scraps sink an offer that used to be agreed. The other partners answer alike.
+- **Rare villages.** Of 200,000 seeds, 28 have a household that can haul alone, sometimes with a
+  price of the whole reward. I played each of them 40 ways, with the same checks.
+- **A real terminal:** Ctrl-D on an empty line and in mid-line, Ctrl-C, a hang-up, a resize, a stop
+  and a resume, arrow keys, pasted lines, and 11 minutes' thought at a prompt. Also input that comes
+  a byte at a time, a byte-order mark, a folder as input, a full disk as output, and 27 near misses
+  and other spellings of commands.
+- **Replays.** 200 games with no `--seed` each began the same way again from the seed that they printed.
+
+### For the owner to decide
+The question above about scraps still stands. I have nothing to add to it.
+
+One oddity, which costs the player nothing and keeps to NOTES.md: a player who's offered the whole
+reward is still invited to ask for more. On seed 81298, type `offer a b c`, `no`, `no` and `ask 39`.
+The answer is `Ask for more than 38, and at most 38.` Only 2 of the 200,000 seeds gave the player a
+price of the whole reward.
