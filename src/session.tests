@@ -153,6 +153,47 @@ test "a mistaken ask is explained, and doesn't use up the one ask" {
   expect session.reply_to("ask 12").starts_with("Dewdrop sighs, and finds you 12.")
 }
 
+// Clover then offers the player all 38 morsels that the birds have left.
+fn session_offered_everything() -> Session { seeded_session(81298, ["offer a b c", "no", "no"]) }
+
+test "a player who's offered all that's left isn't invited to ask, and can't" {
+  var session = session_offered_everything()
+  game = copy session.game
+  prompt = "> Will you haul for 38? Your asking price is 38. Type yes or no."
+  expect session.take_output() == prompt
+  expect session.reply_to(each("ask 5", "ask 38", "ask 39", "ask 5000"))
+    == "You can't ask for more now.\n{prompt}"
+  expect session.reply_to("ask many")
+    == "A share is a whole number of morsels, from 0 up to the reward.\n{prompt}"
+  expect session.game.log == game.log
+  expect session.reply_to("yes")
+    .starts_with("Agreed! The crumb crosses Molehill Rise. You earn 38 morsels.")
+}
+
+test "a no to all that's left still makes the speaker sore, and a smaller offer can be haggled" {
+  var session = session_offered_everything()
+  session.hear("ask 5000")
+  expect session.reply_to("no").lines()[..3] == [
+    "You can't ask for more now.",
+    "You refuse. A pigeon blots out the sun: 8 morsels gone, 30 left.",
+    "Clover is sore at you.",
+  ]
+  expect session.reply_to("ask 1") == """
+    Ask for more than 24, and at most 30.
+    > Will you haul for 24? Your asking price is 30. Type yes, no or ask SHARE.
+    """
+}
+
+test "nor can a player ask for more than a reward that no bird has pecked" {
+  var session = seeded_session(140891, ["no", "yes", "offer a 12 b 12 e 12", "no", "yes"])
+  expect session.reply_to("ask 80") == """
+    You can't ask for more now.
+    > Will you haul for 80? Your asking price is 80. Type yes or no.
+    """
+  expect session.reply_to("yes")
+    .starts_with("Agreed! The crumb crosses Snail Mire. You earn 80 morsels.")
+}
+
 test "a refused speaker is sore, until it hauls for the player at more than its price" {
   var session = seeded_session(137)
   var reply = session.reply_to("no")
