@@ -32,6 +32,14 @@ pub fn all_hands_game(speaker: Household) -> Game {
   Game.start(sample_village, [mud], speaker, random.new(1))
 }
 
+// Only You can cross the one stretch, and need no help, so your asking price is the whole reward.
+pub fn lopsided_game(speaker: Household) -> Game {
+  var village = Village { strengths: [[1, 7, 4]; 6] }
+  village.strengths[Int(Household.you)] = [7, 1, 4]
+  mud = Stretch { place: :flats, needs: Needs { least: [7, 0, 0] } }
+  Game.start(village, [mud], speaker, random.new(1))
+}
+
 pub fn offer_of(wages: [(Household, Int)]) -> Offer {
   var offer = Offer { crew: Crew.of(wages.map(wage => wage.0)), shares: [0; 6] }
   for (household, share) in wages { offer.shares[Int(household)] = share }

@@ -62,6 +62,10 @@ pub fn Session.take_output(edit self) -> Text {
 fn Session.say(edit self, text: Str) { @unread.push(text) }
 
 fn Session.prompt(self) -> Text? {
+  // It invites an ask exactly when there's some share that the player may ask for.
+  claim (result is some(prompt) and prompt.ends_with("ask SHARE."))
+    == any share: Morsels { is_a_move(:ask(share), self) }
+
   match @turn {
     :your_offer =>
       "> Your turn to divide {@game.reward}. Type offer NAME SHARE NAME SHARE..., or crews."

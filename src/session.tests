@@ -1,6 +1,6 @@
 import random
 import ./model { able_crews, model_counts, model_prices }
-import ./samples { all_hands_game, offer_of, sample_game }
+import ./samples { all_hands_game, lopsided_game, offer_of, sample_game }
 import ./village
 
 fn sample_session(speaker: village.Household) -> Session {
@@ -666,6 +666,32 @@ test "mistakes and pages at every question leave a whole game as it would have b
     screen = careful.reply_to(line)
     expect clumsy.reply_to(line) == screen
   }
+}
+
+// Plays a game to its end. The prompt and the reply to a mistaken ask may only invite an ask that
+// would be heard, and have to if there's one.
+fn check_invitations(game: Game, seed: u64) {
+  var session = Session.new(game), rng = random.new(seed)
+  while not session.is_finished() {
+    is_invited = session.take_output().ends_with("ask SHARE.")
+
+    // If any ask is heard, then so is one for all that's left.
+    var greedy = copy session
+    greedy.hear("ask {session.game.reward}")
+    expect is_invited == (greedy.game.log.size > session.game.log.size)
+    expect session.reply_to("ask 0")
+      .starts_with(if is_invited { "Ask for more than" } else { "You can't ask for more now." })
+
+    session.hear(session.any_move(edit rng).line())
+  }
+}
+
+test "all through a game, an ask is invited just when one would be heard" (seed: u64) {
+  check_invitations(Game.new(seed), seed)
+}
+
+test "that holds too where the player's price is the whole reward, whoever speaks" {
+  check_invitations(lopsided_game(each(Household.all)), u64(each(0..10)))
 }
 
 // Returns the numbers under "vital", "asks" and "has" in a household's row of the table.
