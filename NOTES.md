@@ -23,6 +23,7 @@
 9. A household is sore exactly when I've refused an offer of its own and it hasn't forgiven me since.
 10. A household that isn't sore answers every offer by its price, its temper and the dice alone.
 11. Only an offer of my own is ever refused as scraps.
+12. The prompt invites an ask exactly when there's some share that I may ask for.
 
 ## Other rules
 - Each household has 12 points of strength, from 1 to 7 in each of wading, pulling and balance.
@@ -50,8 +51,8 @@
 - A speaker who won't pay an ask puts its fallback at once, with no bid, and the ask is no refusal.
   If it has no fallback, the ask is the player's no to the original offer.
 - An ask is a typing mistake if its share is missing or malformed; or else if no offer awaits the
-  player's answer, or the speaker is sore; or else if it isn't above the offered share, or is above
-  what's left of the reward.
+  player's answer, the speaker is sore, or the player is offered all that's left of the reward; or
+  else if it isn't above the offered share, or is above what's left.
 - Any whole number is a well-formed ask, however large, so `ask 5000` gets `Ask for more than…`.
   `ask -1` and `ask 1.5` are malformed.
 - A player who's left out gets one bid, which is taken if the speaker would then keep more. A bid

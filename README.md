@@ -59,6 +59,8 @@ partners may still refuse.
 If it won't pay, it puts its fallback at once, and you get no bid. If it has no fallback, your ask
 counts as a no. The log lists an offer that's replaced after your ask or bid as withdrawn.
 
+If you're offered all that's left of the reward, there's no more to ask for, so it's just yes or no.
+
 ### Sore households
 Refuse an offer, and its speaker turns sore, which the price table shows. A sore speaker always puts
 its fallback, and won't hear a bid. If it can't do without you, it offers you a place, but won't
@@ -132,6 +134,8 @@ your line as a command, and printing what happens, are only tested.
   even 0.
 
 **Asking and soreness**
+- The prompt ends with `ask SHARE.` exactly when there's some share that you may ask for: you're
+  offered a place, by a speaker who isn't sore, for less than all that's left.
 - A speaker has a fallback if, and only if, some crew could cross with it and without you. It's
   chosen like any other offer, among the crews without you. It leaves the speaker at least its price.
 - A speaker pays an ask if, and only if, it would keep at least its price, and at least what any
@@ -151,9 +155,10 @@ the end. This assumes that memory doesn't run out, and that reading and printing
 
 ## What's only tested
 - Reading: the command line, what your line is taken to mean, and the end of the input.
-- The printed text. That includes the offer that you're shown, the prices in the prompt and in
-  `crews`, the layout of the tables, the log, the fallback's crew, the lines about scraps, which bird
-  is named, and which message a mistake gets.
+- The printed text, but for the "asks" column and whether the prompt invites an ask. That includes
+  the offer that you're shown, the prices in the prompt and in `crews`, the layout of the tables, the
+  log, the fallback's crew, the lines about scraps, which bird is named, and which message a mistake
+  gets.
 - That the game goes on until the crumb is home or the birds have eaten a whole reward, and who wins.
 - Dealing the strengths, how much each stretch needs, and who speaks first.
 - That you aren't asked for a bid when none would be taken.

@@ -61,6 +61,11 @@ pub fn Session.take_output(edit self) -> Text {
 
 fn Session.say(edit self, text: Str) { @unread.push(text) }
 
+// A sore speaker won't haggle, and there's nothing above all that's left of the reward.
+fn Session.may_ask(self, shown: Offer) -> Bool {
+  not @game.is_speaker_sore() and shown.share(:you) < @game.reward
+}
+
 fn Session.prompt(self) -> Text? {
   // It invites an ask exactly when there's some share that the player may ask for.
   claim (result is some(prompt) and prompt.ends_with("ask SHARE."))
@@ -71,7 +76,7 @@ fn Session.prompt(self) -> Text? {
       "> Your turn to divide {@game.reward}. Type offer NAME SHARE NAME SHARE..., or crews."
     :your_answer(offer) => {
       price = asking_price(@game.terms(), :you)
-      answers = if @game.is_speaker_sore() { "yes or no" } else { "yes, no or ask SHARE" }
+      answers = if @may_ask(offer) { "yes, no or ask SHARE" } else { "yes or no" }
       "> Will you haul for {offer.share(:you)}? Your asking price is {price}. Type {answers}."
     }
     :your_bid(_) => "> You're left out. Type bid SHARE to undercut the crew, or no to stand aside."
@@ -437,7 +442,7 @@ pub fn Session.hear(edit self, line: Str) {
       @settle(planned, you_agree: false)
       @advance()
     }
-    (:ask(wanted), :your_answer(shown)) if not @game.is_speaker_sore() => {
+    (:ask(wanted), :your_answer(shown)) if @may_ask(shown) => {
       if wanted is some(share) and shown.share(:you) < share <= @game.reward {
         @haggle(shown, share)
       } else {

@@ -69,7 +69,8 @@ def audit_soreness(lines):
             elif speaker in sore:
                 due = [f"{speaker} is sore, and won't hear a bid."]
         elif line.startswith("> Will you haul"):
-            assert line.endswith("Type yes or no.") == (speaker in sore), (lines[0], line)
+            is_all_yours = shares["You"] == sum(shares.values())
+            assert line.endswith("Type yes or no.") == (speaker in sore or is_all_yours), (lines[0], line)
         elif re.match(r"(You|.* you) refuse\. ", line) and speaker not in sore:
             sore.add(speaker)
             due = [f"{speaker} is sore at you."]
