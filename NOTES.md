@@ -1,12 +1,7 @@
 # Notes
 
 ## Open questions about the spec
-- **Should a sore household refuse its own asking price, when that's under a tenth?** The ticket on
-  scraps says that it refuses anything under a tenth. But rule 3, which the ticket doesn't name, and
-  the welcome both say that its price is never refused, and SPEC.md says so of anything above it. So
-  rule 3 wins: on seed 1, after `no`, sore Ember asks 4 of 48, and it takes 4 but refuses 3 as scraps.
-  One whose price is 0 even hauls for nothing. The alternatives are to make an exception to rule 3,
-  SPEC.md, the welcome and `crews`, or to raise a sore household's price to a tenth, against rule 4.
+None.
 
 ## Rules that must always hold
 1. Promised shares are whole morsels, go only to the crew, and add up exactly to the reward on offer.
@@ -66,6 +61,8 @@
 - A sore household always refuses the player's own offer of scraps: a share that's under a tenth of
   what the birds have left, and under its price too (rule 3). It answers any other offer as usual,
   including a computer speaker's after an ask or a bid.
+- A sore household never refuses its asking price, even if that's under a tenth, or 0. It forgives
+  the player for any share above that price, however small.
 - Each household that refuses scraps says so, in seating order, before the line that names all who
   refuse. It's an ordinary refusal, and the dice are drawn as usual, for that household too.
 - A household stays sore, across stretches, until it hauls on the player's own offer for more than

@@ -328,6 +328,15 @@ test "a sore household takes its asking price or more, even if that's under a te
   expect session.reply_to(line).lines()[1].starts_with(answer)
 }
 
+test "a sore household forgives for any share above its price, however small" {
+  var session = seeded_session(21, ["no"])
+  expect session.reply_to("offer clover 12 dewdrop 12 ember 1").lines()[..3] == [
+    "You offer: You 23, Clover 12, Dewdrop 12, Ember 1 (wading 18).",
+    "Agreed! The crumb crosses Puddle Flats. You earn 23 morsels.",
+    "Ember forgives you.",
+  ]
+}
+
 test "a low enough bid wins a place in the crew" {
   var session = sample_session(:clover)
   expect session.reply_to("bid 17").lines()[..3] == [
