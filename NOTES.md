@@ -19,6 +19,7 @@ None.
 10. A household that isn't sore answers every offer by its price, its temper and the dice alone.
 11. Only an offer of my own is ever refused as scraps.
 12. The prompt invites an ask exactly when there's some share that I may ask for.
+13. A speaker acts sore exactly when it's sore itself.
 
 ## Other rules
 - Each household has 12 points of strength, from 1 to 7 in each of wading, pulling and balance.

@@ -143,8 +143,8 @@ your line as a command, and printing what happens, are only tested.
   were, and the shares still add up exactly.
 - A household is sore exactly when you've refused an offer of its own, and it hasn't since hauled on
   one of yours for more than its price at the time.
-- A sore speaker puts its fallback if it has one, and hears no bid and no ask. Looking up whether the
-  speaker is sore is only tested, for this rule and the ones above.
+- A sore speaker puts its fallback if it has one, and hears no bid and no ask. A speaker acts sore
+  exactly when it's sore itself, here and in the rules above, whoever else is.
 - A sore partner always refuses an offer of your own that gives it less than a tenth of what the
   birds have left, and less than its price. Nobody's soreness changes when your offer is refused.
 - Apart from that, the partners answer an offer, and the dice fall, just as if nobody were sore. So a

@@ -128,7 +128,12 @@ pub fn Game.terms(self) -> Terms {
 
 pub fn Game.portion(self, household: Household) -> Int { @portions[Int(household)] }
 
-pub fn Game.is_speaker_sore(self) -> Bool { @sore.has(@speaker) }
+pub fn Game.is_speaker_sore(self) -> Bool {
+  // The session's claims about sore speakers all lean on this.
+  claim result == has_a_grudge(@speaker, @log, @village)
+
+  @sore.has(@speaker)
+}
 
 pub fn asking_price(terms: Terms, household: Household) -> Morsels {
   claim never panics

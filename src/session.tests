@@ -246,6 +246,20 @@ test "a sore speaker with no fallback offers a place, but won't haggle" {
     == ["You refuse. Two finches land like thunder: 24 morsels gone, 96 left.", ""]
 }
 
+test "a speaker who isn't sore hears an ask, though its neighbor is sore" {
+  var session = seeded_session(681097, ["no"])
+  expect session.game.sore.members() == [:dewdrop]
+  expect session.reply_to("ask 49") == """
+    Ask for more than 36, and at most 48.
+    > Will you haul for 36? Your asking price is 48. Type yes, no or ask SHARE.
+    """
+  expect session.reply_to("ask 37").lines()[..3] == [
+    "Ember sighs, and finds you 37.",
+    "Ember offers: Ember 11, You 37 (wading 8).",
+    "Agreed! The crumb crosses Puddle Flats. You earn 37 morsels.",
+  ]
+}
+
 test "a sore household refuses 5 of 60 as scraps, and it's an ordinary refusal" {
   var session = seeded_session(65, ["no", "no"])
   expect session.reply_to("offer clover 7 dewdrop 5").lines()[..4] == [
