@@ -20,6 +20,8 @@ None.
 11. Only an offer of my own is ever refused as scraps.
 12. The prompt invites an ask exactly when there's some share that I may ask for.
 13. A speaker acts sore exactly when it's sore itself.
+14. Unless I leave, the game goes on until the crumb is home or the birds have eaten a whole reward,
+    and it ends then.
 
 ## Other rules
 - Each household has 12 points of strength, from 1 to 7 in each of wading, pulling and balance.

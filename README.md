@@ -150,16 +150,23 @@ your line as a command, and printing what happens, are only tested.
 - Apart from that, the partners answer an offer, and the dice fall, just as if nobody were sore. So a
   computer's offer is never refused as scraps.
 
+**The end**
+- Unless you leave, the game goes on until there's been a deal on every stretch, or the birds have
+  eaten the whole of one stretch's reward, to the last morsel. It ends then.
+- What's on offer is always the stretch's whole reward, less what the birds have eaten of it. A deal
+  over one morsel moves the crumb like any other.
+
 **The game never crashes,** and the households' bargaining always comes to a question for you, or to
 the end. This assumes that memory doesn't run out, and that reading and printing don't crash.
 
 ## What's only tested
-- Reading: the command line, what your line is taken to mean, and the end of the input.
+- Reading: the command line, what your line is taken to mean, and that you're only taken to have
+  left without a `quit` at the end of the input.
 - The printed text, but for the "asks" column and whether the prompt invites an ask. That includes
   the offer that you're shown, the prices in the prompt and in `crews`, the layout of the tables, the
   log, the fallback's crew, the lines about scraps, which bird is named, and which message a mistake
   gets.
-- That the game goes on until the crumb is home or the birds have eaten a whole reward, and who wins.
+- Which ending is announced, and who wins.
 - Dealing the strengths, how much each stretch needs, and who speaks first.
 - That you aren't asked for a bid when none would be taken.
 

@@ -45,6 +45,10 @@ pub type Game {
   }
   claim @pecked
     == @log.sum(entry => if entry.outcome is :refused(refusal) { refusal.pecked } else { 0 })
+  // What's on offer is this stretch's whole reward, less what the birds have eaten of it.
+  claim if @crossed < @road.size {
+    @reward == @road[@crossed].place.reward - pecked_since_last_deal(@log)
+  }
   // A household is sore exactly when the player has refused its offer, and it hasn't forgiven
   // since.
   claim every household: Household {
@@ -54,6 +58,15 @@ pub type Game {
   claim every method {
     @village == old @village and @road == old @road and (old @log).is_prefix_of(@log)
   }
+
+spec fn pecked_since_last_deal(log: [Entry]) -> Int {
+  latest = log.last() else return 0
+  match latest.outcome {
+    :hauled => 0
+    :refused(refusal) => pecked_since_last_deal(log[..log.size - 1]) + refusal.pecked
+    :withdrawn(_) => pecked_since_last_deal(log[..log.size - 1])
+  }
+}
 
 pub spec fn is_refused_by_you(entry: Entry) -> Bool {
   entry.outcome is :refused(refusal) and refusal.refusers.has(:you)
@@ -109,7 +122,13 @@ pub fn Game.new(seed: u64) -> Game {
 pub fn Game.is_home(self) -> Bool { @crossed == @road.size }
 
 // The journey ends at the pantry, or where the birds have eaten a whole reward.
-pub fn Game.is_over(self) -> Bool { @is_home() or @reward == 0 }
+pub fn Game.is_over(self) -> Bool {
+  // The session's claims about the end all lean on this, so it goes by the log alone.
+  spec deals = @log.count(entry => entry.outcome is :hauled)
+  claim result == (deals == @road.size or pecked_since_last_deal(@log) == @road[deals].place.reward)
+
+  @is_home() or @reward == 0
+}
 
 pub fn Game.stretch(self) -> Stretch {
   require not @is_home()

@@ -19,6 +19,9 @@ Options is cli.Cli { seed as "--seed N" }
 fn play(seed: u64) {
   claim never panics
 
+  // It only stops once the session has finished.
+  claim if succeeds { last Session.is_finished returned true }
+
   Console.print("SHARES OF THE CRUMB (seed {seed})\n\n{help.welcome}")
   var session = Session.new(Game.new(seed))
   var input = io.stdin()

@@ -41,6 +41,7 @@ pub fn Session.new(take game: Game) -> Session {
   claim never panics
   claim terminates
   claim goes_on_without_you(result.game.log, (old game).log.size)
+  claim result.is_finished() == result.game.is_over()
 
   var session = Session { game, turn: :finished, unread: [] }
   session.announce_stretch()

@@ -89,6 +89,29 @@ fn seeded_session(seed: u64, lines: [Str] = []) -> Session {
   session
 }
 
+// After fourteen refusals, Bramble offers the player a place, and would keep the last morsel.
+fn session_at_the_last_morsel() -> Session {
+  round: List<Str> = ["offer acorn 0 dewdrop 0", "no", "no", "no", "no", "no"]
+  seeded_session(1244, round + round + round[..2])
+}
+
+test "a quarrel goes on until the birds have eaten the last morsel, and ends then" {
+  var session = session_at_the_last_morsel()
+  expect session.game.reward == 1 and not session.is_finished()
+  reply = session.reply_to("no")
+  expect reply.starts_with("You refuse. A wren darts in: 1 morsel gone, 0 left.\n\nTHE LOG")
+  expect reply.ends_with("The birds have eaten the whole reward, and nobody wins.")
+  expect session.is_finished() and session.game.pecked == 60
+}
+
+test "a deal over the last morsel still moves the crumb" {
+  var session = session_at_the_last_morsel()
+  reply = session.reply_to("yes")
+  expect reply.starts_with("Agreed! The crumb crosses Puddle Flats. You earn 0 morsels.")
+  expect reply.contains("2 of 9: Molehill Rise") and not session.is_finished()
+  expect session.game.log[14].offer.shares == [0, 0, 1, 0, 0, 0]
+}
+
 test "a speaker pays an ask that leaves it its fallback's share, less its give" {
   // Dewdrop would keep 40 without you, and gives 11 of its price of 16.
   var session = seeded_session(72)
