@@ -51,8 +51,8 @@ None.
 - An ask is a typing mistake if its share is missing or malformed; or else if no offer awaits the
   player's answer, the speaker is sore, or the player is offered all that's left of the reward; or
   else if it isn't above the offered share, or is above what's left.
-- Any whole number is a well-formed ask, however large, so `ask 5000` gets `Ask for more than…`.
-  `ask -1` and `ask 1.5` are malformed.
+- Any whole number is a well-formed ask, however large, so `ask 5000` gets `Ask for more than…`,
+  or `You can't ask for more now.` if no ask can be made. `ask -1` and `ask 1.5` are malformed.
 - A player who's left out gets one bid, which is taken if the speaker would then keep more. A bid
   that isn't taken is no refusal, so the birds get nothing. The player isn't asked if even a bid of
   0 would fail, or if the speaker is sore.

@@ -135,7 +135,8 @@ your line as a command, and printing what happens, are only tested.
 
 **Asking and soreness**
 - The prompt ends with `ask SHARE.` exactly when there's some share that you may ask for: you're
-  offered a place, by a speaker who isn't sore, for less than all that's left.
+  offered a place, by a speaker who isn't sore, for less than all that's left. Putting that
+  prompt on the screen is only tested.
 - A speaker has a fallback if, and only if, some crew could cross with it and without you. It's
   chosen like any other offer, among the crews without you. It leaves the speaker at least its price.
 - A speaker pays an ask if, and only if, it would keep at least its price, and at least what any
@@ -160,12 +161,11 @@ your line as a command, and printing what happens, are only tested.
 the end. This assumes that memory doesn't run out, and that reading and printing don't crash.
 
 ## What's only tested
-- Reading: the command line, what your line is taken to mean, and that you're only taken to have
-  left without a `quit` at the end of the input.
-- The printed text, but for the "asks" column and whether the prompt invites an ask. That includes
-  the offer that you're shown, the prices in the prompt and in `crews`, the layout of the tables, the
-  log, the fallback's crew, the lines about scraps, which bird is named, and which message a mistake
-  gets.
+- Reading: the command line, what your line is taken to mean, and the end of the input, which is the
+  only way to leave besides `quit`.
+- The printed text. That includes the offer that you're shown, the prices in the prompt and in
+  `crews`, the layout of the tables, the log, the fallback's crew, the lines about scraps, which bird
+  is named, and which message a mistake gets.
 - Which ending is announced, and who wins.
 - Dealing the strengths, how much each stretch needs, and who speaks first.
 - That you aren't asked for a bid when none would be taken.
