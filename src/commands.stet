@@ -17,13 +17,7 @@ pub type Command =
   | quit
   | nothing
 
-pub table Typo      | message: Str {
-  unknown_command   | "I don't know that command. Type help for the list."
-  unknown_household | "The households are Acorn, Bramble, Clover, Dewdrop and Ember, and you are me."
-  named_twice       | "Name each household only once."
-  stray_share       | "Put each share after its household's name, as in: offer acorn 12 clover 9"
-  bad_share         | "A share is a whole number of morsels, from 0 up to the reward."
-}
+pub type Typo = unknown_command | unknown_household | named_twice | stray_share | bad_share
 
 // The start of a name will do, since no two begin with the same letter.
 fn parse_household(word: Str) -> Household {

@@ -2,8 +2,8 @@
 import cli
 import io
 import ./game { Game }
-import ./help
 import ./session { Session }
+import ./view
 
 // These two are proved never to make the player haul without agreeing, so nothing else may play.
 claim never uses Game.put except [Session.new, Session.hear]
@@ -22,7 +22,7 @@ fn play(seed: u64) {
   // It only stops once the session has finished.
   claim if succeeds { last Session.is_finished returned true }
 
-  Console.print("SHARES OF THE CRUMB (seed {seed})\n\n{help.welcome}")
+  Console.print(view.opening(seed))
   var session = Session.new(Game.new(seed))
   var input = io.stdin()
   loop {

@@ -1,5 +1,5 @@
 // The conversation with the player: it takes a line and returns the reply, and uses no ports.
-import ./commands { Command, Hire, Page, Typo }
+import ./commands { Command, Hire, Page }
 import ./crews { Crew }
 import ./game { Counteroffer, Entry, Game, asking_price, is_refused_by_you }
 import ./help
@@ -44,7 +44,7 @@ pub fn Session.new(take game: Game) -> Session {
   claim result.is_finished() == result.game.is_over()
 
   var session = Session { game, turn: :finished, unread: [] }
-  session.announce_stretch()
+  session.say(view.arrival(session.game))
   session.advance()
   session
 }
@@ -73,19 +73,12 @@ fn Session.prompt(self) -> Text? {
     == any share: Morsels { is_a_move(:ask(share), self) }
 
   match @turn {
-    :your_offer =>
-      "> Your turn to divide {@game.reward}. Type offer NAME SHARE NAME SHARE..., or crews."
-    :your_answer(offer) => {
-      price = asking_price(@game.terms(), :you)
-      answers = if @may_ask(offer) { "yes, no or ask SHARE" } else { "yes or no" }
-      "> Will you haul for {offer.share(:you)}? Your asking price is {price}. Type {answers}."
-    }
-    :your_bid(_) => "> You're left out. Type bid SHARE to undercut the crew, or no to stand aside."
+    :your_offer => view.offer_prompt(@game.reward)
+    :your_answer(offer) => view.answer_prompt(offer, @game.terms(), @may_ask(offer))
+    :your_bid(_) => view.bid_prompt
     :finished => none
   }
 }
-
-fn Session.announce_stretch(edit self) { @say("\n{view.arrival(@game)}\n{view.prices(@game)}\n") }
 
 // Lets the computer households bargain until the player has something to decide.
 fn Session.advance(edit self) {
@@ -114,14 +107,14 @@ fn Session.advance(edit self) {
 
     if @game.speaker == :you {
       // The prices fall with the reward, so the table at the start of the stretch may be stale.
-      if @game.reward < @game.stretch().place.reward { @say("\n{view.prices(@game)}\n") }
+      if @game.reward < @game.stretch().place.reward { @say(view.fallen_prices(@game)) }
       @turn = :your_offer
       return
     }
 
     if @game.is_speaker_sore() and plans.fallback(@game) is some(fallback) {
       @say(view.proposal(fallback, @game.terms()))
-      @say("{@game.speaker.title} is sore, and won't hear a bid.")
+      @say(view.too_sore_for_a_bid(@game.speaker))
       @settle(fallback, you_agree: false)
       continue
     }
@@ -140,7 +133,7 @@ fn Session.advance(edit self) {
       return
     }
 
-    @say("{@game.speaker.title} has no use for you here, at any price.")
+    @say(view.no_use_for_you(@game.speaker))
     @settle(offer, you_agree: false)
   }
 
@@ -167,7 +160,7 @@ fn Session.settle(edit self, offer: Offer, you_agree: Bool) {
   outcome = @game.put(offer, you_agree) catch flaw { panic("an offer was unsound: {flaw}") }
   @say(view.outcome(@game))
   @unread.append(view.changes_of_heart(were_sore, @game.sore))
-  if outcome is :hauled and not @game.is_over() { @announce_stretch() }
+  if outcome is :hauled and not @game.is_over() { @say(view.arrival(@game)) }
 }
 
 // The player always hauls, and keeps what's left unless the line gives the player's share too.
@@ -244,10 +237,10 @@ fn Session.undercut(edit self, planned: Offer, bid: Morsels) {
   proved require @turn == :your_bid(planned)
 
   if plans.offer_after_bid(@game, planned, bid) is some(better) {
-    @say("{@game.speaker.title} counts on six fingers, and thinks again.")
+    @say(view.bid_taken(@game.speaker))
     @put_instead(planned, :bid(bid), better)
   } else {
-    @say("{@game.speaker.title} would gain nothing by that, and the offer stands.")
+    @say(view.bid_turned_down(@game.speaker))
     @settle(planned, you_agree: false)
   }
 
@@ -259,10 +252,10 @@ fn Session.haggle(edit self, shown: Offer, share: Morsels) {
   proved require @turn == :your_answer(shown) and share > shown.share(:you)
 
   if plans.offer_after_ask(@game, shown, share) is some(raised) {
-    @say("{@game.speaker.title} sighs, and finds you {share}.")
+    @say(view.ask_paid(@game.speaker, share))
     @put_instead(shown, :ask(share), raised)
   } else {
-    @say("{@game.speaker.title} won't pay that.")
+    @say(view.ask_turned_down(@game.speaker))
     if plans.fallback(@game) is some(fallback) {
       @put_instead(shown, :ask(share), fallback)
     } else {
@@ -280,11 +273,11 @@ fn Session.page(self, page: Page) -> Text {
     :crews => if @turn is :your_offer {
       view.crews_for_hire(plans.choices(@game, plans.asking_prices(@game.terms())))
     } else {
-      "You can list your crews when it's your turn to make the offer."
+      view.crews_out_of_turn
     }
     :village => view.strengths(@game.village)
     :road => view.road_ahead(@game)
-    :log => "{view.log(@game)}\n\n{view.portions(@game)}"
+    :log => view.log_and_portions(@game)
   }
 }
 
@@ -425,7 +418,7 @@ pub fn Session.hear(edit self, line: Str) {
   }
 
   command: Command = commands.parse(line) catch typo {
-    @say(typo.message)
+    @say(view.typo(typo))
     return
   }
 
@@ -437,7 +430,7 @@ pub fn Session.hear(edit self, line: Str) {
       @settle(offer, you_agree: command == :yes)
       @advance()
     }
-    (:bid(bid), :your_bid(_)) if bid > @game.reward => @say(Typo.bad_share.message)
+    (:bid(bid), :your_bid(_)) if bid > @game.reward => @say(view.typo(:bad_share))
     (:bid(bid), :your_bid(planned)) => @undercut(planned, bid)
     (:no, :your_bid(planned)) => {
       @settle(planned, you_agree: false)
@@ -447,13 +440,13 @@ pub fn Session.hear(edit self, line: Str) {
       if wanted is some(share) and shown.share(:you) < share <= @game.reward {
         @haggle(shown, share)
       } else {
-        @say("Ask for more than {shown.share(:you)}, and at most {@game.reward}.")
+        @say(view.ask_out_of_range(shown, @game.reward))
       }
     }
     (:nothing, _) => {}
-    (:ask(_), _) => @say("You can't ask for more now.")
-    (:bid(_), _) => @say("You can only bid when you're left out of a crew.")
-    (:offer(_), _) => @say("It's {@game.speaker.title}'s turn to make the offer.")
-    (:yes | :no, _) => @say("Nobody has offered you anything.")
+    (:ask(_), _) => @say(view.ask_out_of_turn)
+    (:bid(_), _) => @say(view.bid_out_of_turn)
+    (:offer(_), _) => @say(view.offer_out_of_turn(@game.speaker))
+    (:yes | :no, _) => @say(view.answer_out_of_turn)
   }
 }

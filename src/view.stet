@@ -1,9 +1,13 @@
-// Turns the game into the lines that the player reads. No text here ends with a line break.
+// Turns the game into the lines that the player reads. Every sentence is written here, apart from
+// the long explanations in help.stet, and the descriptions in the tables of places and tempers.
 import unicode { Align }
+import ./commands { Typo }
 import ./crews { Crew, Needs }
 import ./game { Entry, Game, asking_price }
+import ./help
 import ./offers { Flaw, Offer, Terms }
 import ./power { Power }
+import ./road { Morsels }
 import ./tempers { temper_of }
 import ./village { Household, Skill, Village, household_count }
 
@@ -46,6 +50,10 @@ fn crew_strength(crew: Crew, village: Village, needs: Needs) -> Text {
   needed_skills(needs).map(skill => "{skill.name} {crew.strength(village, skill)}").join(" and ")
 }
 
+// The opening, and the pages
+
+pub fn opening(seed: u64) -> Text { "SHARES OF THE CRUMB (seed {seed})\n\n{help.welcome}" }
+
 pub fn strengths(village: Village) -> Text {
   var rows: List<List<Text>> = [["", "wading", "pulling", "balance"]]
   for household in Household.all {
@@ -68,10 +76,12 @@ pub fn road_ahead(game: Game) -> Text {
   columns(rows, 1)
 }
 
+// Announces a new stretch, with its prices.
 pub fn arrival(game: Game) -> Text {
   place = game.stretch().place
   trail = "{"=".repeat(game.crossed * 3)}(@){".".repeat((game.road.size - game.crossed) * 3)}/\\"
-  "{trail}  {game.crossed + 1} of {game.road.size}: {place.title}\n{place.scene}"
+  heading = "{trail}  {game.crossed + 1} of {game.road.size}: {place.title}"
+  "\n{heading}\n{place.scene}\n{prices(game)}\n"
 }
 
 fn speaking_order(first: Household) -> Text {
@@ -120,28 +130,8 @@ pub fn prices(game: Game) -> Text {
   lines.join("\n")
 }
 
-// Lists the crew with their shares, the speaker first.
-fn division(offer: Offer, speaker: Household) -> Text {
-  members = offer.crew.members().sorted_by(member => member != speaker)
-  members.map(member => "{member.title} {offer.share(member)}").join(", ")
-}
-
-pub fn proposal(offer: Offer, terms: Terms) -> Text {
-  strength = crew_strength(offer.crew, terms.village, terms.needs)
-  "{subject([terms.speaker], "offer")}: {division(offer, terms.speaker)} ({strength})."
-}
-
-// Returns a line for each household that's about to refuse this offer as scraps.
-pub fn scorn(game: Game, offer: Offer) -> List<Text> {
-  scorners = Household.all.filter(household => game.scorns(household, offer))
-  scorners.map(household => "{household.title} is sore, and won't haul for scraps.")
-}
-
-// Tells the player what the speaker would do without them.
-pub fn alternative(fallback: Offer?, speaker: Household) -> Text {
-  offer = fallback else return "{speaker.title} can't do without you."
-  "Without you, {speaker.title} would hire {names(offer.crew.without(speaker).members())}."
-}
+// Shows the prices again in the middle of a stretch, set off from the lines around them.
+pub fn fallen_prices(game: Game) -> Text { "\n{prices(game)}\n" }
 
 // Lists the player's possible offers as lines to type.
 pub fn crews_for_hire(choices: [Offer]) -> Text {
@@ -152,6 +142,31 @@ pub fn crews_for_hire(choices: [Offer]) -> Text {
   })
 
   "At their asking prices, these crews are sure to agree:\n{lines.join("\n")}"
+}
+
+// The prompts
+
+pub fn offer_prompt(reward: Morsels) -> Text {
+  "> Your turn to divide {reward}. Type offer NAME SHARE NAME SHARE..., or crews."
+}
+
+pub fn answer_prompt(offer: Offer, terms: Terms, may_ask: Bool) -> Text {
+  price = asking_price(terms, :you)
+  answers = if may_ask { "yes, no or ask SHARE" } else { "yes or no" }
+  "> Will you haul for {offer.share(:you)}? Your asking price is {price}. Type {answers}."
+}
+
+pub const bid_prompt =
+  "> You're left out. Type bid SHARE to undercut the crew, or no to stand aside."
+
+// The player's mistakes
+
+pub table typo(mistake: Typo) -> Str {
+  :unknown_command   => "I don't know that command. Type help for the list."
+  :unknown_household => "The households are Acorn, Bramble, Clover, Dewdrop and Ember, and you are me."
+  :named_twice       => "Name each household only once."
+  :stray_share       => "Put each share after its household's name, as in: offer acorn 12 clover 9"
+  :bad_share         => "A share is a whole number of morsels, from 0 up to the reward."
 }
 
 pub fn flaw(problem: Flaw, offer: Offer, terms: Terms) -> Text {
@@ -167,6 +182,68 @@ pub fn flaw(problem: Flaw, offer: Offer, terms: Terms) -> Text {
       "{crew}.\nThis stretch needs {needs_text(terms.needs)}."
     }
   }
+}
+
+pub fn ask_out_of_range(shown: Offer, reward: Morsels) -> Text {
+  "Ask for more than {shown.share(:you)}, and at most {reward}."
+}
+
+pub fn offer_out_of_turn(speaker: Household) -> Text {
+  "It's {speaker.title}'s turn to make the offer."
+}
+
+pub const answer_out_of_turn = "Nobody has offered you anything."
+pub const ask_out_of_turn = "You can't ask for more now."
+pub const bid_out_of_turn = "You can only bid when you're left out of a crew."
+pub const crews_out_of_turn = "You can list your crews when it's your turn to make the offer."
+
+// Offers, and what the speakers say
+
+// Lists the crew with their shares, the speaker first.
+fn division(offer: Offer, speaker: Household) -> Text {
+  members = offer.crew.members().sorted_by(member => member != speaker)
+  members.map(member => "{member.title} {offer.share(member)}").join(", ")
+}
+
+pub fn proposal(offer: Offer, terms: Terms) -> Text {
+  strength = crew_strength(offer.crew, terms.village, terms.needs)
+  "{subject([terms.speaker], "offer")}: {division(offer, terms.speaker)} ({strength})."
+}
+
+// Tells the player what the speaker would do without them.
+pub fn alternative(fallback: Offer?, speaker: Household) -> Text {
+  offer = fallback else return "{speaker.title} can't do without you."
+  "Without you, {speaker.title} would hire {names(offer.crew.without(speaker).members())}."
+}
+
+pub fn too_sore_for_a_bid(speaker: Household) -> Text {
+  "{speaker.title} is sore, and won't hear a bid."
+}
+
+pub fn no_use_for_you(speaker: Household) -> Text {
+  "{speaker.title} has no use for you here, at any price."
+}
+
+pub fn bid_taken(speaker: Household) -> Text {
+  "{speaker.title} counts on six fingers, and thinks again."
+}
+
+pub fn bid_turned_down(speaker: Household) -> Text {
+  "{speaker.title} would gain nothing by that, and the offer stands."
+}
+
+pub fn ask_paid(speaker: Household, share: Morsels) -> Text {
+  "{speaker.title} sighs, and finds you {share}."
+}
+
+pub fn ask_turned_down(speaker: Household) -> Text { "{speaker.title} won't pay that." }
+
+// What comes of an offer
+
+// Returns a line for each household that's about to refuse this offer as scraps.
+pub fn scorn(game: Game, offer: Offer) -> List<Text> {
+  scorners = Household.all.filter(household => game.scorns(household, offer))
+  scorners.map(household => "{household.title} is sore, and won't haul for scraps.")
 }
 
 const bird_visits: List<Text> = [
@@ -209,6 +286,8 @@ pub fn changes_of_heart(were_sore: Crew, are_sore: Crew) -> List<Text> {
   })
 }
 
+// The log, and the ending
+
 fn log_line(entry: Entry) -> Text {
   fate = match entry.outcome {
     :hauled => "hauled"
@@ -222,7 +301,7 @@ fn log_line(entry: Entry) -> Text {
 }
 
 // Lists every offer so far, under the name of its stretch.
-pub fn log(game: Game) -> Text {
+fn log(game: Game) -> Text {
   if game.log.is_empty() { return "No offer has been settled yet." }
   var lines = List<Text>()
   for entries in game.log.chunks_by(entry => entry.stretch.place) {
@@ -253,7 +332,7 @@ fn ledger_row(entries: [Entry]) -> List<Text> {
   row
 }
 
-pub fn portions(game: Game) -> Text {
+fn portions(game: Game) -> Text {
   var heading: List<Text> = [""], totals: List<Text> = ["Portions"]
   for household in Household.all {
     heading.push(household.title)
@@ -267,6 +346,8 @@ pub fn portions(game: Game) -> Text {
   rows.push(totals)
   columns(rows, household_count + 1)
 }
+
+pub fn log_and_portions(game: Game) -> Text { "{log(game)}\n\n{portions(game)}" }
 
 const ranks: List<Text> = ["first", "second", "third", "fourth", "fifth", "last"]
 
