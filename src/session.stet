@@ -1,13 +1,13 @@
 // The conversation with the player: it takes a line and returns the reply, and uses no ports.
 import ./commands { Command, Hire, Page }
-import ./crews { Crew }
-import ./game { Counteroffer, Entry, Game, asking_price, is_refused_by_you }
+import ./drafts { draft }
+import ./game { Counteroffer, Entry, Game, is_refused_by_you }
 import ./help
-import ./offers { Offer, Terms }
+import ./offers { Offer }
 import ./plans
 import ./road { Morsels }
 import ./view
-import ./village { Household, household_count }
+import ./village { Household }
 
 // What the game is waiting for.
 type Turn = your_offer | your_answer(Offer) | your_bid(Offer) | finished
@@ -161,49 +161,6 @@ fn Session.settle(edit self, offer: Offer, you_agree: Bool) {
   @say(view.outcome(@game))
   @unread.append(view.changes_of_heart(were_sore, @game.sore))
   if outcome is :hauled and not @game.is_over() { @say(view.arrival(@game)) }
-}
-
-// The player always hauls, and keeps what's left unless the line gives the player's share too.
-fn draft(hires: [Hire], terms: Terms) -> Offer {
-  proved require terms.speaker == :you and commands.names_each_once(hires)
-  claim every household: Household {
-    result.crew.has(household)
-      == (household == :you or hires.any(hire => hire.household == household))
-  }
-
-  claim every hire in hires {
-    if hire.share is some(share) {
-      result.share(hire.household) == share
-    } else {
-      hire.household == :you or result.share(hire.household) == asking_price(terms, hire.household)
-    }
-  }
-
-  // Nobody else gets anything, and a player who gives no share of their own keeps all the rest.
-  claim every household: Household { result.crew.has(household) or result.share(household) == 0 }
-  claim if not hires.any(hire => hire.household == :you and hire.share is not none) {
-    promised = result.shares.sum() - result.share(:you)
-    promised > terms.reward or result.share(:you) == terms.reward - promised
-  }
-
-  var offer = Offer { crew: Crew.of([:you]), shares: [0; household_count] }
-  for at, hire in hires {
-    invariant every done in hires[..at] {
-      done.household == :you
-        or offer.share(done.household) == (done.share else asking_price(terms, done.household))
-    }
-
-    offer.crew.seats[Int(hire.household)] = true
-    if hire.household != :you {
-      offer.shares[Int(hire.household)] = hire.share else asking_price(terms, hire.household)
-    }
-  }
-
-  // If the partners take more than there is, nothing is left, and the total shows as too large.
-  left = max(terms.reward - offer.shares.sum(), 0)
-  offer.shares[Int(terms.speaker)] =
-    hires.first_where(hire => hire.household == :you)?.share else left
-  offer
 }
 
 fn Session.propose(edit self, hires: [Hire]) {

@@ -1,4 +1,5 @@
 import random
+import ./crews { Crew }
 import ./model { able_crews, model_counts, model_prices }
 import ./samples { all_hands_game, lopsided_game, offer_of, sample_game }
 import ./village
