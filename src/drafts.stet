@@ -1,8 +1,8 @@
 // Turns the households and shares that the player typed into an offer, which may still have a flaw.
 import ./commands { Hire }
 import ./crews { Crew }
-import ./game { asking_price }
 import ./offers { Offer, Terms }
+import ./power { asking_price }
 import ./village { Household, household_count }
 
 // The player always hauls, and keeps what's left unless the line gives the player's share too.

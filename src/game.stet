@@ -2,7 +2,7 @@
 import random
 import ./crews { Crew }
 import ./offers { Offer, Terms }
-import ./power { Power }
+import ./power { asking_price }
 import ./road { Morsels, Stretch }
 import ./tempers { temper_of }
 import ./village { Household, Village, household_count }
@@ -152,19 +152,6 @@ pub fn Game.is_speaker_sore(self) -> Bool {
   claim result == has_a_grudge(@speaker, @log, @village)
 
   @sore.has(@speaker)
-}
-
-pub fn asking_price(terms: Terms, household: Household) -> Morsels {
-  claim never panics
-
-  // The price is the household's part of what the birds have left, rounded down, by how often it's
-  // indispensable on this stretch.
-  spec own = power.times_vital(Int(household), terms.village, terms.needs)
-  spec total =
-    range_list(0, household_count).sum(seat => power.times_vital(seat, terms.village, terms.needs))
-  claim result * total <= terms.reward * own < (result + 1) * total
-
-  Power.count(terms.village, terms.needs).asking_price(household, terms.reward)
 }
 
 // The player offers a sore partner less than a tenth of the reward, and less than its price.

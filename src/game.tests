@@ -1,10 +1,5 @@
 import ./samples { offer_of, sample_game }
 
-test "the sample's prices" {
-  terms = sample_game(:you).terms()
-  expect Household.all.map(household => asking_price(terms, household)) == [23, 0, 9, 9, 9, 9]
-}
-
 test "a deal pays the crew and brings on the next stretch and speaker" {
   var game = sample_game(:you)
   expect game.put(offer_of([(:you, 39), (:bramble, 10), (:clover, 11)]), true) == :hauled

@@ -3,26 +3,12 @@
 part proofs/plans
 
 import ./crews { Crew, all_crews }
-import ./game { Game, asking_price }
+import ./game { Game }
 import ./offers { Offer, Shares, Terms }
-import ./power { Power }
+import ./power { asking_price, asking_prices }
 import ./road { Morsels }
 import ./tempers { temper_of }
 import ./village { Household, household_count }
-
-pub fn asking_prices(terms: Terms) -> Shares {
-  claim every household: Household { result[Int(household)] == asking_price(terms, household) }
-  claim result.sum() <= terms.reward
-
-  counted = Power.count(terms.village, terms.needs)
-  var prices: Shares = [0; household_count]
-  for seat, household in Household.all {
-    prices[seat] = counted.asking_price(household, terms.reward)
-  }
-
-  proof power.every_price_can_be_paid(counted, terms.reward)
-  prices
-}
 
 fn wages_offered(terms: Terms) -> Shares {
   claim every household: Household { result[Int(household)] <= asking_price(terms, household) }

@@ -3,6 +3,7 @@
 part proofs/power
 
 import ./crews { Crew, Needs, all_crews }
+import ./offers { Shares, Terms }
 import ./road { Morsels }
 import ./village { Household, Village, household_count }
 
@@ -56,25 +57,52 @@ pub fn Power.count(village: Village, needs: Needs) -> Power {
 
 pub fn Power.of(self, household: Household) -> Int { @counts[Int(household)] }
 
-pub fn Power.asking_price(self, household: Household, reward: Morsels) -> Morsels {
+// This is the one formula for a price. The two lookups below count the crews, and then use it.
+pub fn Power.part_of(self, household: Household, reward: Morsels) -> Morsels {
   // The price is the household's part of all the counts, rounded down to a whole morsel.
   claim result * @counts.sum() <= reward * @counts[Int(household)] < (result + 1) * @counts.sum()
 
   reward * @of(household) / @counts.sum()
 }
 
+pub fn asking_price(terms: Terms, household: Household) -> Morsels {
+  claim never panics
+
+  // The price is the household's part of what the birds have left, rounded down, by how often it's
+  // indispensable on this stretch.
+  spec own = times_vital(Int(household), terms.village, terms.needs)
+  spec total =
+    range_list(0, household_count).sum(seat => times_vital(seat, terms.village, terms.needs))
+  claim result * total <= terms.reward * own < (result + 1) * total
+
+  Power.count(terms.village, terms.needs).part_of(household, terms.reward)
+}
+
+// Returns every price, by seat, and only counts the crews once.
+pub fn asking_prices(terms: Terms) -> Shares {
+  claim every household: Household { result[Int(household)] == asking_price(terms, household) }
+  claim result.sum() <= terms.reward
+
+  counted = Power.count(terms.village, terms.needs)
+  var prices: Shares = [0; household_count]
+  for seat, household in Household.all { prices[seat] = counted.part_of(household, terms.reward) }
+
+  proof every_price_can_be_paid(counted, terms.reward)
+  prices
+}
+
 // No crew is ever too dear to hire, since even the whole village isn't.
 pub proof fn every_price_can_be_paid(power: Power, reward: Morsels) {
-  claim Household.all.sum(household => power.asking_price(household, reward)) <= reward
+  claim Household.all.sum(household => power.part_of(household, reward)) <= reward
 
   // Each price was rounded down, so multiplying back by the total never overshoots.
   total = power.counts.sum()
-  asked = power.asking_price(:you, reward)
-    + power.asking_price(:acorn, reward)
-    + power.asking_price(:bramble, reward)
-    + power.asking_price(:clover, reward)
-    + power.asking_price(:dewdrop, reward)
-    + power.asking_price(:ember, reward)
+  asked = power.part_of(:you, reward)
+    + power.part_of(:acorn, reward)
+    + power.part_of(:bramble, reward)
+    + power.part_of(:clover, reward)
+    + power.part_of(:dewdrop, reward)
+    + power.part_of(:ember, reward)
   prove asked * total <= reward * total
 }
 
@@ -85,6 +113,6 @@ pub proof fn being_needed_more_never_pays_less(
   reward: Morsels,
 ) {
   claim if power.of(first) >= power.of(second) {
-    power.asking_price(first, reward) >= power.asking_price(second, reward)
+    power.part_of(first, reward) >= power.part_of(second, reward)
   }
 }

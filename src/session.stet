@@ -5,6 +5,7 @@ import ./game { Counteroffer, Entry, Game, is_refused_by_you }
 import ./help
 import ./offers { Offer }
 import ./plans
+import ./power
 import ./road { Morsels }
 import ./view
 import ./village { Household }
@@ -228,7 +229,7 @@ fn Session.page(self, page: Page) -> Text {
     :help => help.commands
     :prices => view.prices(@game)
     :crews => if @turn is :your_offer {
-      view.crews_for_hire(plans.choices(@game, plans.asking_prices(@game.terms())))
+      view.crews_for_hire(plans.choices(@game, power.asking_prices(@game.terms())))
     } else {
       view.crews_out_of_turn
     }

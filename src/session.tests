@@ -638,7 +638,7 @@ test "whatever the player types, the log keeps the rules" (seed: u64, moves: Lis
 fn Session.any_move(self, edit rng: random.Rng) -> Move {
   match @turn {
     :your_offer => {
-      offer = rng.choice(plans.choices(@game, plans.asking_prices(@game.terms())))
+      offer = rng.choice(plans.choices(@game, power.asking_prices(@game.terms())))
         else panic("there's a crew")
       most_extra = if offer.share(:you) >= offer.crew.size() { 1 } else { 0 }
       var hires = List<(Household, SmallShare?)>()

@@ -3,10 +3,10 @@
 import unicode { Align }
 import ./commands { Typo }
 import ./crews { Crew, Needs }
-import ./game { Entry, Game, asking_price }
+import ./game { Entry, Game }
 import ./help
 import ./offers { Flaw, Offer, Terms }
-import ./power { Power }
+import ./power { Power, asking_price }
 import ./road { Morsels }
 import ./tempers { temper_of }
 import ./village { Household, Skill, Village, household_count }
@@ -103,7 +103,7 @@ fn price_row(household: Household, game: Game, counted: Power, skills: [Skill]) 
   var row: List<Text> = [household.title]
   for skill in skills { row.push("{game.village.strength(household, skill)}") }
   row.push("{counted.of(household)}x")
-  row.push("{counted.asking_price(household, game.reward)}")
+  row.push("{counted.part_of(household, game.reward)}")
   row.push("{game.portion(household)}")
   temper = temper_of(household).description
   row.push(if game.sore.has(household) { "{temper} (sore)" } else { temper })
