@@ -6,6 +6,8 @@ pub data Crew { seats: [Bool; household_count] }
 // A crew needs `least` of each skill between them, and may have at most `room` households.
 pub data Needs { least: [Int; 3], room: Int = household_count }
 
+pub const nobody = Crew { seats: [false; household_count] }
+
 pub const all_crews: List<Crew> = List.filled_by(1 << household_count, bits => {
   Crew.of(Household.all.filter(household => ((bits >> Int(household)) & 1) == 1))
 })
@@ -32,6 +34,12 @@ pub fn Crew.of(members: [Household]) -> Crew {
 }
 
 pub fn Crew.has(self, household: Household) -> Bool { @seats[Int(household)] }
+
+pub fn Crew.plus(self, household: Household) -> Crew {
+  var seats = @seats
+  seats[Int(household)] = true
+  Crew { seats }
+}
 
 pub fn Crew.without(self, household: Household) -> Crew {
   var seats = @seats

@@ -2,6 +2,13 @@ import ./samples { sample_village }
 
 test "there are 64 different crews" { expect Set.of(all_crews).size == 64 }
 
+test "a household joins a crew once, and leaves the others as they were" {
+  crew = nobody.plus(:ember).plus(:acorn)
+  expect crew.members() == [:acorn, :ember]
+  expect crew.plus(:acorn) == crew
+  expect crew.plus(:you).without(:you) == crew
+}
+
 test "just enough strength is enough" {
   crew = Crew.of([:you, :bramble])
   expect crew.meets(sample_village, Needs { least: [11, 0, 0] })

@@ -35,7 +35,7 @@ pub fn draft(hires: [Hire], terms: Terms) -> Offer {
         or offer.share(done.household) == (done.share else asking_price(terms, done.household))
     }
 
-    offer.crew.seats[Int(hire.household)] = true
+    offer.crew = offer.crew.plus(hire.household)
     if hire.household != :you {
       offer.shares[Int(hire.household)] = hire.share else asking_price(terms, hire.household)
     }

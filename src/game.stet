@@ -25,7 +25,7 @@ pub type Game {
   pub readonly portions: [Int; household_count] = [0; household_count],
   pub readonly pecked: Int = 0,
   pub readonly log: List<Entry> = [],
-  pub readonly sore: Crew = Crew { seats: [false; household_count] },
+  pub readonly sore: Crew = crews.nobody,
   rng: random.Rng,
 }
   claim @crossed <= @road.size
@@ -194,7 +194,7 @@ fn poll(offer: Offer, terms: Terms, you_agree: Bool, edit rng: random.Rng) -> Cr
     if must_refuse(household, offer, terms) { result.has(household) }
   }
 
-  var refusers = Crew { seats: [false; household_count] }
+  var refusers = crews.nobody
   for household in Household.all {
     if not offer.crew.has(household) or household == terms.speaker { continue }
     price = asking_price(terms, household)
@@ -204,7 +204,7 @@ fn poll(offer: Offer, terms: Terms, you_agree: Bool, edit rng: random.Rng) -> Cr
       temper_of(household).accepts(offer.share(household), price, edit rng)
     }
 
-    refusers.seats[Int(household)] = not agrees
+    if not agrees { refusers = refusers.plus(household) }
   }
 
   refusers
@@ -250,10 +250,12 @@ fn sore_after(sore: Crew, entry: Entry, terms: Terms) -> Crew {
 
   var after = sore
   if entry.outcome is :refused(refusal) and refusal.refusers.has(:you) {
-    after.seats[Int(entry.speaker)] = true
+    after = after.plus(entry.speaker)
   } else if entry.outcome is :hauled and entry.speaker == :you {
-    for seat, partner in Household.all {
-      if entry.offer.share(partner) > asking_price(terms, partner) { after.seats[seat] = false }
+    for partner in Household.all {
+      if entry.offer.share(partner) > asking_price(terms, partner) {
+        after = after.without(partner)
+      }
     }
   }
 
@@ -345,8 +347,8 @@ pub fn Game.put(edit self, offer: Offer, you_agree: Bool) -> Outcome {
 
   // Those who scorn the offer are polled too, so that a grudge changes nobody else's dice.
   var refusers = poll(offer, bargain, you_agree, edit @rng)
-  for seat, household in Household.all {
-    if @scorns(household, offer) { refusers.seats[seat] = true }
+  for household in Household.all {
+    if @scorns(household, offer) { refusers = refusers.plus(household) }
   }
 
   outcome: Outcome = if refusers.size() == 0 {
