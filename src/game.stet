@@ -1,20 +1,13 @@
 // The state of a journey. It only changes when an offer is put to its crew, or withdrawn.
 import random
 import ./crews { Crew }
+import ./entries { Counteroffer, Entry, Outcome, Refusal, pecked_since_last_deal }
 import ./offers { Offer, Terms }
 import ./power { asking_price }
 import ./road { Morsels, Stretch }
+import ./soreness { has_a_grudge, sore_after }
 import ./tempers { temper_of }
 import ./village { Household, Village, household_count }
-
-pub type Outcome = hauled | refused(Refusal) | withdrawn(Counteroffer)
-pub data Refusal { refusers: Crew, pecked: Morsels }
-
-// What the player said that made a speaker replace its offer.
-pub type Counteroffer = ask(Morsels) | bid(Morsels)
-
-// One offer in the log, and what came of it.
-pub data Entry { stretch: Stretch, speaker: Household, offer: Offer, outcome: Outcome }
 
 pub type Game {
   pub readonly village: Village,
@@ -58,41 +51,6 @@ pub type Game {
   claim every method {
     @village == old @village and @road == old @road and (old @log).is_prefix_of(@log)
   }
-
-spec fn pecked_since_last_deal(log: [Entry]) -> Int {
-  latest = log.last() else return 0
-  match latest.outcome {
-    :hauled => 0
-    :refused(refusal) => pecked_since_last_deal(log[..log.size - 1]) + refusal.pecked
-    :withdrawn(_) => pecked_since_last_deal(log[..log.size - 1])
-  }
-}
-
-pub spec fn is_refused_by_you(entry: Entry) -> Bool {
-  entry.outcome is :refused(refusal) and refusal.refusers.has(:you)
-}
-
-spec fn offends(entry: Entry, household: Household) -> Bool {
-  entry.speaker == household and is_refused_by_you(entry)
-}
-
-// The household hauled on the player's offer, for more than its part of the reward by its count.
-spec fn makes_amends(entry: Entry, household: Household, village: Village) -> Bool {
-  needs = entry.stretch.needs
-  own = power.times_vital(Int(household), village, needs)
-  total = range_list(0, household_count).sum(seat => power.times_vital(seat, village, needs))
-  entry.speaker == :you
-    and entry.outcome is :hauled
-    and entry.offer.crew.has(household)
-    and entry.offer.share(household) * total > entry.offer.shares.sum() * own
-}
-
-spec fn has_a_grudge(household: Household, log: [Entry], village: Village) -> Bool {
-  latest = log.last() else return false
-  if offends(latest, household) { return true }
-  not makes_amends(latest, household, village)
-    and has_a_grudge(household, log[..log.size - 1], village)
-}
 
 pub fn Game.start(
   village: Village,
@@ -236,30 +194,6 @@ spec fn must_refuse(household: Household, offer: Offer, terms: Terms) -> Bool {
     and household != terms.speaker
     and household != :you
     and 100 * (price - offer.share(household)) > price * temper_of(household).give
-}
-
-// Returns who is sore once this entry is in the log, where `terms` are those of its offer.
-fn sore_after(sore: Crew, entry: Entry, terms: Terms) -> Crew {
-  proved require offers.is_sound(entry.offer, terms)
-  proved require entry.speaker == terms.speaker and entry.stretch.needs == terms.needs
-  claim every household: Household {
-    result.has(household)
-      == (offends(entry, household)
-        or (sore.has(household) and not makes_amends(entry, household, terms.village)))
-  }
-
-  var after = sore
-  if entry.outcome is :refused(refusal) and refusal.refusers.has(:you) {
-    after = after.plus(entry.speaker)
-  } else if entry.outcome is :hauled and entry.speaker == :you {
-    for partner in Household.all {
-      if entry.offer.share(partner) > asking_price(terms, partner) {
-        after = after.without(partner)
-      }
-    }
-  }
-
-  after
 }
 
 // Puts the speaker's offer to its crew, and passes the word to the next household. `you_agree` is

@@ -1,7 +1,8 @@
 // The conversation with the player: it takes a line and returns the reply, and uses no ports.
 import ./commands { Command, Hire, Page }
 import ./drafts { draft }
-import ./game { Counteroffer, Entry, Game, is_refused_by_you }
+import ./entries { Counteroffer, Entry, is_refused_by_you }
+import ./game { Game }
 import ./help
 import ./offers { Offer }
 import ./plans

@@ -3,7 +3,8 @@
 import unicode { Align }
 import ./commands { Typo }
 import ./crews { Crew, Needs }
-import ./game { Entry, Game }
+import ./entries { Entry }
+import ./game { Game }
 import ./help
 import ./offers { Flaw, Offer, Terms }
 import ./power { Power, asking_price }
