@@ -5,7 +5,9 @@ import ./road { Morsels, Stretch }
 import ./village { Household }
 
 pub type Outcome = hauled | refused(Refusal) | withdrawn(Counteroffer)
-pub data Refusal { refusers: Crew, pecked: Morsels }
+
+// `scorners` are those of the refusers who are sore, and were offered scraps.
+pub data Refusal { refusers: Crew, scorners: Crew, pecked: Morsels }
 
 // What the player said that made a speaker replace its offer.
 pub type Counteroffer = ask(Morsels) | bid(Morsels)

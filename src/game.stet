@@ -3,10 +3,10 @@ import random
 import ./crews { Crew }
 import ./entries { Counteroffer, Entry, Outcome, Refusal, pecked_since_last_deal }
 import ./offers { Offer, Terms }
-import ./power { asking_price }
+import ./polling { Answers, is_offered_scraps, may_refuse, must_refuse, poll, without_grudges }
+import ./power
 import ./road { Morsels, Stretch }
 import ./soreness { has_a_grudge, sore_after }
-import ./tempers { temper_of }
 import ./village { Household, Village, household_count }
 
 pub type Game {
@@ -112,90 +112,6 @@ pub fn Game.is_speaker_sore(self) -> Bool {
   @sore.has(@speaker)
 }
 
-// The player offers a sore partner less than a tenth of the reward, and less than its price.
-spec fn is_offered_scraps(household: Household, offer: Offer, game: Game) -> Bool {
-  seat = Int(household)
-  not game.is_home()
-    and game.speaker == :you
-    and household != :you
-    and game.sore.seats[seat]
-    and offer.crew.seats[seat]
-    and offer.shares[seat] < game.reward.ceil_div(10)
-    and offer.shares[seat] < asking_price(game.terms(), household)
-}
-
-// Whether the household is sore, and is offered scraps by the player. Its asking price is never
-// scraps, however small that is.
-pub fn Game.scorns(self, household: Household, offer: Offer) -> Bool {
-  require not @is_home()
-  claim result == is_offered_scraps(household, offer, self)
-
-  share = offer.share(household)
-  @speaker == :you
-    and @sore.has(household)
-    and offer.crew.without(:you).has(household)
-    and 10 * share < @reward
-    and share < asking_price(@terms(), household)
-}
-
-// Asks each of the crew but the speaker, and returns those who refuse, leaving grudges aside.
-fn poll(offer: Offer, terms: Terms, you_agree: Bool, edit rng: random.Rng) -> Crew {
-  claim never panics
-  claim terminates
-  claim every household: Household {
-    result.has(household) == false or may_refuse(household, offer, terms, you_agree)
-  }
-
-  claim if offer.crew.has(:you) and terms.speaker != :you and not you_agree { result.has(:you) }
-
-  claim every household: Household {
-    if must_refuse(household, offer, terms) { result.has(household) }
-  }
-
-  var refusers = crews.nobody
-  for household in Household.all {
-    if not offer.crew.has(household) or household == terms.speaker { continue }
-    price = asking_price(terms, household)
-    agrees = if household == :you {
-      you_agree
-    } else {
-      temper_of(household).accepts(offer.share(household), price, edit rng)
-    }
-
-    if not agrees { refusers = refusers.plus(household) }
-  }
-
-  refusers
-}
-
-// Who would refuse if nobody were sore, and the dice that would be left.
-spec fn without_grudges(offer: Offer, game: Game, you_agree: Bool) -> (Crew, random.Rng) {
-  require not game.is_home()
-
-  var rng = game.rng
-  refusers = poll(offer, game.terms(), you_agree, edit rng)
-  (refusers, rng)
-}
-
-spec fn may_refuse(household: Household, offer: Offer, terms: Terms, you_agree: Bool) -> Bool {
-  offer.crew.has(household)
-    and household != terms.speaker
-    and if household == :you {
-      not you_agree
-    } else {
-      offer.share(household) < asking_price(terms, household)
-    }
-}
-
-// A computer partner is offered less than its temper could ever let it take.
-spec fn must_refuse(household: Household, offer: Offer, terms: Terms) -> Bool {
-  price = asking_price(terms, household)
-  offer.crew.has(household)
-    and household != terms.speaker
-    and household != :you
-    and 100 * (price - offer.share(household)) > price * temper_of(household).give
-}
-
 // Puts the speaker's offer to its crew, and passes the word to the next household. `you_agree` is
 // the player's answer, which only counts if the player is asked.
 pub fn Game.put(edit self, offer: Offer, you_agree: Bool) -> Outcome {
@@ -251,11 +167,25 @@ pub fn Game.put(edit self, offer: Offer, you_agree: Bool) -> Outcome {
 
   // Those who are offered scraps refuse. All the others answer, and the dice fall, just as if
   // nobody were sore.
-  spec usual = without_grudges(offer, old self, you_agree)
+  spec usual = without_grudges(
+    offer,
+    terms.speaker,
+    power.asking_prices(terms),
+    you_agree,
+    old @rng,
+    household_count,
+  )
   claim if succeeds {
     identical(@rng, usual.1) and every household: Household {
       (result is :refused(refusal) and refusal.refusers.has(household))
-        == (usual.0.has(household) or is_offered_scraps(household, offer, old self))
+        == (usual.0.has(household) or is_offered_scraps(household, offer, terms, old @sore))
+    }
+  }
+
+  // A refusal names just those who were offered scraps as its scorners.
+  claim if succeeds and result is :refused(refusal) {
+    every household: Household {
+      refusal.scorners.has(household) == is_offered_scraps(household, offer, terms, old @sore)
     }
   }
 
@@ -279,12 +209,7 @@ pub fn Game.put(edit self, offer: Offer, you_agree: Bool) -> Outcome {
   if offer.flaw(bargain) is some(flaw) { fail flaw }
   stretch = @stretch()
 
-  // Those who scorn the offer are polled too, so that a grudge changes nobody else's dice.
-  var refusers = poll(offer, bargain, you_agree, edit @rng)
-  for household in Household.all {
-    if @scorns(household, offer) { refusers = refusers.plus(household) }
-  }
-
+  Answers { refusers, scorners } = poll(offer, bargain, @sore, you_agree, edit @rng)
   outcome: Outcome = if refusers.size() == 0 {
     prove every household: Household { not refusers.has(household) }
     for seat in 0..household_count { @portions[seat] += offer.shares[seat] }
@@ -295,7 +220,7 @@ pub fn Game.put(edit self, offer: Offer, you_agree: Bool) -> Outcome {
     pecked = peck(@reward)
     @reward -= pecked
     @pecked += pecked
-    :refused(Refusal { refusers, pecked })
+    :refused(Refusal { refusers, scorners, pecked })
   }
 
   entry = Entry { stretch, speaker: @speaker, offer, outcome }

@@ -14,7 +14,12 @@ test "a deal pays the crew and brings on the next stretch and speaker" {
 test "the birds peck once for a refused offer, however many refuse it" {
   var game = sample_game(:you)
   outcome = game.put(offer_of([(:you, 60), (:bramble, 0), (:ember, 0)]), true)
-  expect outcome == :refused(Refusal { refusers: Crew.of([:bramble, :ember]), pecked: 12 })
+  expect outcome == :refused(Refusal {
+    refusers: Crew.of([:bramble, :ember]),
+    scorners: crews.nobody,
+    pecked: 12,
+  })
+
   expect (game.crossed, game.reward, game.pecked, game.speaker) == (0, 48, 12, :acorn)
   expect game.portions == [0; 6]
 }
@@ -22,7 +27,8 @@ test "the birds peck once for a refused offer, however many refuse it" {
 test "the player can only stop an offer that needs the player" {
   var game = sample_game(:ember)
   outcome = game.put(offer_of([(:ember, 10), (:you, 40), (:clover, 10)]), false)
-  expect outcome == :refused(Refusal { refusers: Crew.of([:you]), pecked: 12 })
+  expect outcome
+    == :refused(Refusal { refusers: Crew.of([:you]), scorners: crews.nobody, pecked: 12 })
   expect game.speaker == :you
 
   game = sample_game(:ember)
@@ -45,7 +51,7 @@ test "the player's no makes the speaker sore, even if others refuse too" {
   var game = sample_game(:ember)
   _ = game.put(offer_of([(:ember, 40), (:you, 20), (:bramble, 0)]), false)
   expect game.log[0].outcome
-    == :refused(Refusal { refusers: Crew.of([:you, :bramble]), pecked: 12 })
+    == :refused(Refusal { refusers: Crew.of([:you, :bramble]), scorners: crews.nobody, pecked: 12 })
   expect game.sore.members() == [:ember]
 }
 
@@ -77,4 +83,13 @@ test "a generous offer earns no forgiveness if it's refused, or is somebody else
   expect game.sore.has(:ember)
   expect game.put(offer_of([(:acorn, 0), (:you, 1), (:ember, 27), (:bramble, 10)]), true) == :hauled
   expect game.sore.has(:ember)
+}
+
+test "a refusal tells those who scorn scraps from those who only want more" {
+  var game = game_with_ember_sore()
+  expect game.put(offer_of([(:you, 44), (:ember, 4), (:bramble, 0)]), true) == :refused(Refusal {
+    refusers: Crew.of([:bramble, :ember]),
+    scorners: Crew.of([:ember]),
+    pecked: 10,
+  })
 }

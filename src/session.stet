@@ -176,7 +176,6 @@ fn Session.propose(edit self, hires: [Hire]) {
   }
 
   @say(view.proposal(offer, terms))
-  @unread.append(view.scorn(@game, offer))
   @settle(offer, you_agree: true)
   @advance()
 }

@@ -19,7 +19,13 @@ pub fn sore_after(sore: Crew, entry: Entry, terms: Terms) -> Crew {
   if entry.outcome is :refused(refusal) and refusal.refusers.has(:you) {
     after = after.plus(entry.speaker)
   } else if entry.outcome is :hauled and entry.speaker == :you {
-    for partner in Household.all {
+    for seat, partner in Household.all {
+      invariant every other: Household {
+        after.has(other)
+          == (sore.has(other)
+            and not (Int(other) < seat and makes_amends(entry, other, terms.village)))
+      }
+
       if entry.offer.share(partner) > asking_price(terms, partner) {
         after = after.without(partner)
       }

@@ -241,12 +241,6 @@ pub fn ask_turned_down(speaker: Household) -> Text { "{speaker.title} won't pay 
 
 // What comes of an offer
 
-// Returns a line for each household that's about to refuse this offer as scraps.
-pub fn scorn(game: Game, offer: Offer) -> List<Text> {
-  scorners = Household.all.filter(household => game.scorns(household, offer))
-  scorners.map(household => "{household.title} is sore, and won't haul for scraps.")
-}
-
 const bird_visits: List<Text> = [
   "A wren darts in",
   "A sparrow drops from the hedge",
@@ -272,7 +266,9 @@ pub fn outcome(game: Game) -> Text {
       offers_put = game.log.count(earlier => earlier.outcome is not :withdrawn(_))
       birds = bird_visits[offers_put % bird_visits.size]
       damage = "{morsels(refusal.pecked)} gone, {game.reward} left"
-      "{subject(refusal.refusers.members(), "refuse")}. {birds}: {damage}."
+      scorn = refusal.scorners.members()
+        .map(scorner => "{scorner.title} is sore, and won't haul for scraps.\n")
+      "{scorn.join("")}{subject(refusal.refusers.members(), "refuse")}. {birds}: {damage}."
     }
     :withdrawn(_) => panic("a withdrawn offer is followed by its replacement")
   }
