@@ -158,9 +158,16 @@ fn Session.settle(edit self, offer: Offer, you_agree: Bool) {
     or (@game.crossed == old @game.crossed and @game.reward < old @game.reward)
 
   @turn = :finished  // Nothing is being asked now, until `advance` finds the next question.
+  place = @game.stretch().place
   were_sore = @game.sore
   outcome = @game.put(offer, you_agree) catch flaw { panic("an offer was unsound: {flaw}") }
-  @say(view.outcome(@game))
+  @say(
+    if outcome is :refused(refusal) {
+      view.refusal(refusal, @game)
+    } else {
+      view.deal(offer, place)
+    }
+  )
   @unread.append(view.changes_of_heart(were_sore, @game.sore))
   if outcome is :hauled and not @game.is_over() { @say(view.arrival(@game)) }
 }

@@ -3,12 +3,12 @@
 import unicode { Align }
 import ./commands { Typo }
 import ./crews { Crew, Needs }
-import ./entries { Entry }
+import ./entries { Entry, Refusal }
 import ./game { Game }
 import ./help
 import ./offers { Flaw, Offer, Terms }
 import ./power { Power, asking_price }
-import ./road { Morsels }
+import ./road { Morsels, Place }
 import ./tempers { temper_of }
 import ./village { Household, Skill, Village, household_count }
 
@@ -241,6 +241,16 @@ pub fn ask_turned_down(speaker: Household) -> Text { "{speaker.title} won't pay 
 
 // What comes of an offer
 
+pub fn deal(offer: Offer, place: Place) -> Text {
+  yours = if offer.crew.has(:you) {
+    "You earn {morsels(offer.share(:you))}."
+  } else {
+    "You walk behind."
+  }
+
+  "Agreed! The crumb crosses {place.title}. {yours}"
+}
+
 const bird_visits: List<Text> = [
   "A wren darts in",
   "A sparrow drops from the hedge",
@@ -249,29 +259,15 @@ const bird_visits: List<Text> = [
   "A pigeon blots out the sun",
 ]
 
-// Tells what came of the game's latest offer.
-pub fn outcome(game: Game) -> Text {
-  entry: Entry = game.log.last() else panic("an offer has been put")
-  match entry.outcome {
-    :hauled => {
-      yours = if entry.offer.crew.has(:you) {
-        "You earn {morsels(entry.offer.share(:you))}."
-      } else {
-        "You walk behind."
-      }
-
-      "Agreed! The crumb crosses {entry.stretch.place.title}. {yours}"
-    }
-    :refused(refusal) => {
-      offers_put = game.log.count(earlier => earlier.outcome is not :withdrawn(_))
-      birds = bird_visits[offers_put % bird_visits.size]
-      damage = "{morsels(refusal.pecked)} gone, {game.reward} left"
-      scorn = refusal.scorners.members()
-        .map(scorner => "{scorner.title} is sore, and won't haul for scraps.\n")
-      "{scorn.join("")}{subject(refusal.refusers.members(), "refuse")}. {birds}: {damage}."
-    }
-    :withdrawn(_) => panic("a withdrawn offer is followed by its replacement")
-  }
+// Tells who refused an offer, and what the birds took. `after` is the game that this left.
+pub fn refusal(refused: Refusal, after: Game) -> Text {
+  scorners = refused.scorners.members()
+  var lines = scorners.map(scorner => "{scorner.title} is sore, and won't haul for scraps.")
+  offers_put = after.log.count(entry => entry.outcome is not :withdrawn(_))
+  birds = bird_visits[offers_put % bird_visits.size]
+  damage = "{morsels(refused.pecked)} gone, {after.reward} left"
+  lines.push("{subject(refused.refusers.members(), "refuse")}. {birds}: {damage}.")
+  lines.join("\n")
 }
 
 // Returns a line for each household that has just turned sore, or forgiven the player.
