@@ -195,14 +195,9 @@ pub fn Game.put(edit self, offer: Offer, you_agree: Bool) -> Outcome {
   // Whoever was sore stays sore when the player's offer is refused, and nobody else turns sore.
   claim if succeeds and terms.speaker == :you and result is :refused(_) { @sore == old @sore }
 
-  // The log names the player among those who refused whenever the player was asked and said no.
+  // The player is never made to haul: their no sinks the offer, and the log names them as refusing.
   claim if succeeds and offer.crew.has(:you) and terms.speaker != :you and not you_agree {
     result is :refused(refusal) and refusal.refusers.has(:you)
-  }
-
-  // The player is never made to haul.
-  claim if succeeds and result is :hauled and offer.crew.has(:you) {
-    you_agree or terms.speaker == :you
   }
 
   bargain = @terms()
