@@ -1,4 +1,5 @@
 // The conversation with the player: it takes a line and returns the reply, and uses no ports.
+import ./bargaining { Bargaining, Turn, fits, goes_on_without_you, records }
 import ./commands { Command, Hire, Page }
 import ./drafts { draft }
 import ./entries { Counteroffer, Entry, is_refused_by_you }
@@ -9,64 +10,41 @@ import ./plans
 import ./power
 import ./road { Morsels }
 import ./view
-import ./village { Household }
 
-// What the game is waiting for.
-type Turn = your_offer | your_answer(Offer) | your_bid(Offer) | finished
-
-pub type Session { game: Game, turn: Turn, unread: List<Text> }
+pub type Session { bargaining: Bargaining, turn: Turn }
   // The player is only asked a question that fits the game as it stands.
-  claim match @turn {
-    :your_offer => not @game.is_over() and @game.speaker == :you
-    :your_answer(offer) => is_on_the_table(offer, @game) and offer.crew.has(:you)
-    :your_bid(offer) => is_on_the_table(offer, @game) and not offer.crew.has(:you)
-    :finished => true
-  }
-  // A sore speaker hears no bid, and only offers the player a place if it has no fallback.
-  claim if @turn is :your_answer(_) | :your_bid(_) and @game.is_speaker_sore() {
-    @turn is :your_answer(_) and plans.fallback(@game) is none
-  }
-
-spec fn is_on_the_table(offer: Offer, game: Game) -> Bool {
-  not game.is_over() and game.speaker != :you and offers.is_sound(offer, game.terms())
-}
-
-// No offer from `start` on has the player in its crew, or is withdrawn on the player's account.
-spec fn goes_on_without_you(log: [Entry], start: Int) -> Bool {
-  0 <= start <= log.size and every at in start..log.size {
-    not log[at].offer.crew.has(:you) and log[at].outcome is not :withdrawn(_)
-  }
-}
+  claim fits(@turn, @bargaining.game)
 
 pub fn Session.new(take game: Game) -> Session {
   proved require not game.is_home()
   claim never panics
   claim terminates
-  claim goes_on_without_you(result.game.log, (old game).log.size)
-  claim result.is_finished() == result.game.is_over()
+  claim goes_on_without_you(result.game().log, (old game).log.size)
+  claim result.is_finished() == result.game().is_over()
 
-  var session = Session { game, turn: :finished, unread: [] }
-  session.say(view.arrival(session.game))
-  session.advance()
-  session
+  var bargaining = Bargaining.new(game)
+  turn = bargaining.advance()
+  Session { bargaining, turn }
 }
+
+pub fn Session.game(self) -> read Game { @bargaining.game }
 
 pub fn Session.is_finished(self) -> Bool { @turn is :finished }
 
 // Returns all that has been said since the last call, and then the prompt.
 pub fn Session.take_output(edit self) -> Text {
   claim never panics
-  claim identical(@game, old @game) and @turn == old @turn
+  claim identical(@game(), old @game()) and @turn == old @turn
 
   if @prompt() is some(prompt) { @say(prompt) }
-  replace(edit @unread, []).join("\n")
+  @bargaining.take_unread()
 }
 
-fn Session.say(edit self, text: Str) { @unread.push(text) }
+fn Session.say(edit self, text: Str) { @bargaining.say(text) }
 
 // A sore speaker won't haggle, and there's nothing above all that's left of the reward.
 fn Session.may_ask(self, shown: Offer) -> Bool {
-  not @game.is_speaker_sore() and shown.share(:you) < @game.reward
+  not @game().is_speaker_sore() and shown.share(:you) < @game().reward
 }
 
 fn Session.prompt(self) -> Text? {
@@ -75,183 +53,33 @@ fn Session.prompt(self) -> Text? {
     == any share: Morsels { is_a_move(:ask(share), self) }
 
   match @turn {
-    :your_offer => view.offer_prompt(@game.reward)
-    :your_answer(offer) => view.answer_prompt(offer, @game.terms(), @may_ask(offer))
+    :your_offer => view.offer_prompt(@game().reward)
+    :your_answer(offer) => view.answer_prompt(offer, @game().terms(), @may_ask(offer))
     :your_bid(_) => view.bid_prompt
     :finished => none
   }
 }
 
-// Lets the computer households bargain until the player has something to decide.
-fn Session.advance(edit self) {
-  claim terminates
-  claim (old @game.log).is_prefix_of(@game.log)
-  claim goes_on_without_you(@game.log, old @game.log.size)
-  claim @is_finished() == @game.is_over()
-
-  // A computer's turn begins with the offer that it worked out.
-  claim if @turn is :your_answer(offer) | :your_bid(offer) { offer == plans.computer_offer(@game) }
-
-  // The player is only passed over, with no chance to bid, by a sore speaker who puts its fallback,
-  // or by one who would take no bid at all.
-  claim before Session.settle(session, offer, _) {
-    if session.game.is_speaker_sore() {
-      plans.fallback(session.game) == offer
-    } else {
-      offer == plans.computer_offer(session.game) and plans.takes_no_bid(session.game, offer)
-    }
-  }
-
-  while not @game.is_over() {
-    decreases (@game.road.size - @game.crossed, @game.reward)
-    invariant (old @game.log).is_prefix_of(@game.log)
-    invariant goes_on_without_you(@game.log, old @game.log.size)
-
-    if @game.speaker == :you {
-      // The prices fall with the reward, so the table at the start of the stretch may be stale.
-      if @game.reward < @game.stretch().place.reward { @say(view.fallen_prices(@game)) }
-      @turn = :your_offer
-      return
-    }
-
-    if @game.is_speaker_sore() and plans.fallback(@game) is some(fallback) {
-      @say(view.proposal(fallback, @game.terms()))
-      @say(view.too_sore_for_a_bid(@game.speaker))
-      @settle(fallback, you_agree: false)
-      continue
-    }
-
-    offer = plans.computer_offer(@game)
-    @say(view.proposal(offer, @game.terms()))
-    if offer.crew.has(:you) {
-      @say(view.alternative(plans.fallback(@game), @game.speaker))
-      @turn = :your_answer(offer)
-      return
-    }
-
-    // There's nothing to ask if the speaker wouldn't even take the player for free.
-    if plans.offer_after_bid(@game, offer, 0) is not none {
-      @turn = :your_bid(offer)
-      return
-    }
-
-    @say(view.no_use_for_you(@game.speaker))
-    @settle(offer, you_agree: false)
-  }
-
-  @finish()
-}
-
-spec fn records(entry: Entry, speaker: Household, offer: Offer, you_agree: Bool) -> Bool {
-  entry.speaker == speaker
-    and entry.offer == offer
-    and entry.outcome is not :withdrawn(_)
-    and is_refused_by_you(entry) == (offer.crew.has(:you) and speaker != :you and not you_agree)
-}
-
-fn Session.settle(edit self, offer: Offer, you_agree: Bool) {
-  proved require not @game.is_over() and offers.is_sound(offer, @game.terms())
-  claim @game.log.size == old @game.log.size + 1 and (old @game.log).is_prefix_of(@game.log)
-  claim records(@game.log[old @game.log.size], old @game.speaker, offer, you_agree)
-  claim @game.road == old @game.road
-  claim @game.crossed > old @game.crossed
-    or (@game.crossed == old @game.crossed and @game.reward < old @game.reward)
-
-  @turn = :finished  // Nothing is being asked now, until `advance` finds the next question.
-  place = @game.stretch().place
-  were_sore = @game.sore
-  outcome = @game.put(offer, you_agree) catch flaw { panic("an offer was unsound: {flaw}") }
-  @say(
-    if outcome is :refused(refusal) {
-      view.refusal(refusal, @game)
-    } else {
-      view.deal(offer, place)
-    }
-  )
-  @unread.append(view.changes_of_heart(were_sore, @game.sore))
-  if outcome is :hauled and not @game.is_over() { @say(view.arrival(@game)) }
-}
-
-fn Session.propose(edit self, hires: [Hire]) {
-  proved require @turn is :your_offer and commands.names_each_once(hires)
-
-  terms = @game.terms()
-  offer = draft(hires, terms)
-  if offer.flaw(terms) is some(flaw) {
-    @say(view.flaw(flaw, offer, terms))
-    return
-  }
-
-  @say(view.proposal(offer, terms))
-  @settle(offer, you_agree: true)
-  @advance()
-}
-
-// The replacement is put at once. If the player is in it, the counteroffer was their yes.
-fn Session.put_instead(edit self, waiting: Offer, counteroffer: Counteroffer, replacement: Offer) {
-  proved require not @game.is_over() and offers.is_sound(replacement, @game.terms())
-  claim every at in (old @game.log.size)..@game.log.size { not is_refused_by_you(@game.log[at]) }
-
-  @game.withdraw(waiting, counteroffer)
-  @say(view.proposal(replacement, @game.terms()))
-  @settle(replacement, you_agree: true)
-}
-
-// The player gets one try, or the best bid could be found by counting down.
-fn Session.undercut(edit self, planned: Offer, bid: Morsels) {
-  proved require @turn == :your_bid(planned)
-
-  if plans.offer_after_bid(@game, planned, bid) is some(better) {
-    @say(view.bid_taken(@game.speaker))
-    @put_instead(planned, :bid(bid), better)
-  } else {
-    @say(view.bid_turned_down(@game.speaker))
-    @settle(planned, you_agree: false)
-  }
-
-  @advance()
-}
-
-// The player gets one ask, so the offer is settled whatever the speaker says to it.
-fn Session.haggle(edit self, shown: Offer, share: Morsels) {
-  proved require @turn == :your_answer(shown) and share > shown.share(:you)
-
-  if plans.offer_after_ask(@game, shown, share) is some(raised) {
-    @say(view.ask_paid(@game.speaker, share))
-    @put_instead(shown, :ask(share), raised)
-  } else {
-    @say(view.ask_turned_down(@game.speaker))
-    if plans.fallback(@game) is some(fallback) {
-      @put_instead(shown, :ask(share), fallback)
-    } else {
-      @settle(shown, you_agree: false)
-    }
-  }
-
-  @advance()
-}
-
 fn Session.page(self, page: Page) -> Text {
   match page {
     :help => help.commands
-    :prices => view.prices(@game)
+    :prices => view.prices(@game())
     :crews => if @turn is :your_offer {
-      view.crews_for_hire(plans.choices(@game, power.asking_prices(@game.terms())))
+      view.crews_for_hire(plans.choices(@game(), power.asking_prices(@game().terms())))
     } else {
       view.crews_out_of_turn
     }
-    :village => view.strengths(@game.village)
-    :road => view.road_ahead(@game)
-    :log => view.log_and_portions(@game)
+    :village => view.strengths(@game().village)
+    :road => view.road_ahead(@game())
+    :log => view.log_and_portions(@game())
   }
 }
 
 pub fn Session.finish(edit self) {
   claim never panics
-  claim identical(@game, old @game) and @is_finished()
+  claim identical(@game(), old @game()) and @is_finished()
 
-  @say("\n{view.ending(@game)}")
-  @turn = :finished
+  @turn = @bargaining.finish()
 }
 
 // This line, typed in answer to this question, is the player's consent to haul on these terms.
@@ -261,7 +89,7 @@ spec fn consents(command: Command, asked: Session, offer: Offer) -> Bool {
     (:ask(some(share)), :your_answer(shown)) =>
       offer.share(:you) == share and offer.crew == shown.crew
     (:bid(bid), :your_bid(_)) => offer.share(:you) == bid
-    (:offer(hires), :your_offer) => offer == draft(hires, asked.game.terms())
+    (:offer(hires), :your_offer) => offer == draft(hires, asked.game().terms())
     else => false
   }
 }
@@ -270,11 +98,11 @@ spec fn consents(command: Command, asked: Session, offer: Offer) -> Bool {
 spec fn is_a_move(command: Command, asked: Session) -> Bool {
   match (command, asked.turn) {
     (:offer(hires), :your_offer) => commands.names_each_once(hires)
-      and offers.is_sound(draft(hires, asked.game.terms()), asked.game.terms())
+      and offers.is_sound(draft(hires, asked.game().terms()), asked.game().terms())
     (:yes | :no, :your_answer(_)) | (:no, :your_bid(_)) => true
     (:ask(some(share)), :your_answer(shown)) =>
-      not asked.game.is_speaker_sore() and shown.share(:you) < share <= asked.game.reward
-    (:bid(bid), :your_bid(_)) => bid <= asked.game.reward
+      not asked.game().is_speaker_sore() and shown.share(:you) < share <= asked.game().reward
+    (:bid(bid), :your_bid(_)) => bid <= asked.game().reward
     else => false
   }
 }
@@ -284,8 +112,8 @@ spec fn declines(command: Command, asked: Session, offer: Offer) -> Bool {
   asked.turn == :your_answer(offer) and match command {
     :no => true
     :ask(some(share)) => is_a_move(command, asked)
-      and plans.offer_after_ask(asked.game, offer, share) is none
-      and plans.fallback(asked.game) is none
+      and plans.offer_after_ask(asked.game(), offer, share) is none
+      and plans.fallback(asked.game()) is none
     else => false
   }
 }
@@ -297,13 +125,13 @@ spec fn is_replaced(
   counteroffer: Counteroffer,
   replacement: Offer,
 ) -> Bool {
-  next = asked.game.log.size
+  next = asked.game().log.size
   asked.turn is :your_answer(waiting) | :your_bid(waiting)
     and next + 1 < log.size
-    and log[next].speaker == asked.game.speaker
+    and log[next].speaker == asked.game().speaker
     and log[next].offer == waiting
     and log[next].outcome == :withdrawn(counteroffer)
-    and records(log[next + 1], asked.game.speaker, replacement, you_agree: true)
+    and records(log[next + 1], asked.game().speaker, replacement, you_agree: true)
 }
 
 pub fn Session.hear(edit self, line: Str) {
@@ -311,22 +139,22 @@ pub fn Session.hear(edit self, line: Str) {
   claim never panics
   claim terminates
   spec asked = old self
-  spec next = asked.game.log.size
+  spec next = asked.game().log.size
 
   // A move is always played. Any other line but `quit` leaves the game, its dice and the question
   // just as they were.
   claim if commands.parse(line) returns typed and is_a_move(typed, asked) {
-    @game.log.size > next and @is_finished() == @game.is_over()
+    @game().log.size > next and @is_finished() == @game().is_over()
   } else {
-    identical(@game, asked.game)
+    identical(@game(), asked.game())
       and @turn == if commands.parse(line) returns :quit { :finished } else { asked.turn }
   }
 
   // The player never hauls without agreeing, and one line agrees to one offer at most.
-  claim every at in next..@game.log.size {
-    entry = @game.log[at]
+  claim every at in next..@game().log.size {
+    entry = @game().log[at]
     if entry.outcome is :hauled and entry.offer.crew.has(:you) {
-      at == (if @game.log[next].outcome is :withdrawn(_) { next + 1 } else { next })
+      at == (if @game().log[next].outcome is :withdrawn(_) { next + 1 } else { next })
         and commands.parse(line) returns typed
         and consents(typed, asked, entry.offer)
     }
@@ -336,22 +164,23 @@ pub fn Session.hear(edit self, line: Str) {
   claim if asked.turn is :your_answer(shown)
       and commands.parse(line) returns typed
       and typed is :yes | :no {
-    next < @game.log.size and records(@game.log[next], asked.game.speaker, shown, typed == :yes)
+    next < @game().log.size
+      and records(@game().log[next], asked.game().speaker, shown, typed == :yes)
   }
 
   // The player's own offer is put as it was typed, whether or not the crew then agrees.
   claim if commands.parse(line) returns :offer(hires) and is_a_move(:offer(hires), asked) {
-    next < @game.log.size and @game.log[next].offer == draft(hires, asked.game.terms())
+    next < @game().log.size and @game().log[next].offer == draft(hires, asked.game().terms())
   }
 
   // A bid that suits the speaker is taken. After any other bid, or a no, the planned offer stands.
   claim if asked.turn is :your_bid(planned)
       and commands.parse(line) returns typed
       and is_a_move(typed, asked) {
-    if typed is :bid(bid) and plans.offer_after_bid(asked.game, planned, bid) is some(better) {
-      is_replaced(asked, @game.log, :bid(bid), better)
+    if typed is :bid(bid) and plans.offer_after_bid(asked.game(), planned, bid) is some(better) {
+      is_replaced(asked, @game().log, :bid(bid), better)
     } else {
-      next < @game.log.size and records(@game.log[next], asked.game.speaker, planned, false)
+      next < @game().log.size and records(@game().log[next], asked.game().speaker, planned, false)
     }
   }
 
@@ -359,26 +188,26 @@ pub fn Session.hear(edit self, line: Str) {
   claim if asked.turn is :your_answer(shown)
       and commands.parse(line) returns :ask(some(share))
       and is_a_move(:ask(share), asked) {
-    if plans.offer_after_ask(asked.game, shown, share) is some(raised) {
-      is_replaced(asked, @game.log, :ask(share), raised)
-    } else if plans.fallback(asked.game) is some(fallback) {
-      is_replaced(asked, @game.log, :ask(share), fallback)
+    if plans.offer_after_ask(asked.game(), shown, share) is some(raised) {
+      is_replaced(asked, @game().log, :ask(share), raised)
+    } else if plans.fallback(asked.game()) is some(fallback) {
+      is_replaced(asked, @game().log, :ask(share), fallback)
     } else {
-      next < @game.log.size and records(@game.log[next], asked.game.speaker, shown, false)
+      next < @game().log.size and records(@game().log[next], asked.game().speaker, shown, false)
     }
   }
 
   // Only the offer that was waiting can be withdrawn.
-  claim every at in next..@game.log.size {
-    if @game.log[at].outcome is :withdrawn(_) { at == next and asked.turn is not :your_offer }
+  claim every at in next..@game().log.size {
+    if @game().log[at].outcome is :withdrawn(_) { at == next and asked.turn is not :your_offer }
   }
 
   // The player is down as refusing an offer only after declining it.
-  claim every at in next..@game.log.size {
-    if is_refused_by_you(@game.log[at]) {
+  claim every at in next..@game().log.size {
+    if is_refused_by_you(@game().log[at]) {
       at == next
         and commands.parse(line) returns typed
-        and declines(typed, asked, @game.log[at].offer)
+        and declines(typed, asked, @game().log[at].offer)
     }
   }
 
@@ -390,28 +219,35 @@ pub fn Session.hear(edit self, line: Str) {
   match (command, @turn) {
     (:show(page), _) => @say(@page(page))
     (:quit, _) => @finish()
-    (:offer(hires), :your_offer) => @propose(hires)
-    (:yes | :no, :your_answer(offer)) => {
-      @settle(offer, you_agree: command == :yes)
-      @advance()
-    }
-    (:bid(bid), :your_bid(_)) if bid > @game.reward => @say(view.typo(:bad_share))
-    (:bid(bid), :your_bid(planned)) => @undercut(planned, bid)
-    (:no, :your_bid(planned)) => {
-      @settle(planned, you_agree: false)
-      @advance()
-    }
+    (:offer(hires), :your_offer) => @hear_offer(hires)
+    (:yes | :no, :your_answer(offer)) =>
+      @turn = @bargaining.answer(offer, you_agree: command == :yes)
+    (:bid(bid), :your_bid(_)) if bid > @game().reward => @say(view.typo(:bad_share))
+    (:bid(bid), :your_bid(planned)) => @turn = @bargaining.undercut(planned, bid)
+    (:no, :your_bid(planned)) => @turn = @bargaining.stand_aside(planned)
     (:ask(wanted), :your_answer(shown)) if @may_ask(shown) => {
-      if wanted is some(share) and shown.share(:you) < share <= @game.reward {
-        @haggle(shown, share)
+      if wanted is some(share) and shown.share(:you) < share <= @game().reward {
+        @turn = @bargaining.haggle(shown, share)
       } else {
-        @say(view.ask_out_of_range(shown, @game.reward))
+        @say(view.ask_out_of_range(shown, @game().reward))
       }
     }
     (:nothing, _) => {}
     (:ask(_), _) => @say(view.ask_out_of_turn)
     (:bid(_), _) => @say(view.bid_out_of_turn)
-    (:offer(_), _) => @say(view.offer_out_of_turn(@game.speaker))
+    (:offer(_), _) => @say(view.offer_out_of_turn(@game().speaker))
     (:yes | :no, _) => @say(view.answer_out_of_turn)
+  }
+}
+
+fn Session.hear_offer(edit self, hires: [Hire]) {
+  proved require @turn is :your_offer and commands.names_each_once(hires)
+
+  terms = @game().terms()
+  offer = draft(hires, terms)
+  if offer.flaw(terms) is some(flaw) {
+    @say(view.flaw(flaw, offer, terms))
+  } else {
+    @turn = @bargaining.propose(offer)
   }
 }

@@ -2,7 +2,7 @@ import random
 import ./crews { Crew }
 import ./model { able_crews, model_counts, model_prices }
 import ./samples { all_hands_game, lopsided_game, offer_of, sample_game }
-import ./village
+import ./village { Household }
 
 fn sample_session(speaker: village.Household) -> Session {
   var session = Session.new(sample_game(speaker))
@@ -23,8 +23,8 @@ test "the player keeps what the partners don't get" {
     "You offer: You 42, Bramble 9, Ember 9 (wading 15).",
     "Agreed! The crumb crosses Puddle Flats. You earn 42 morsels.",
   ]
-  expect session.game.log[0].offer.shares == [42, 0, 9, 0, 0, 9]
-  expect session.game.portion(:you) == 42
+  expect session.game().log[0].offer.shares == [42, 0, 9, 0, 0, 9]
+  expect session.game().portion(:you) == 42
 }
 
 test "a mistake is explained, and costs nothing" {
@@ -37,7 +37,7 @@ test "a mistake is explained, and costs nothing" {
   )
   var session = sample_session(:you)
   expect session.reply_to(line).starts_with("{explanation}\n> Your turn to divide 60.")
-  expect session.game.log.is_empty() and session.game.reward == 60
+  expect session.game().log.is_empty() and session.game().reward == 60
 }
 
 test "a greedy offer feeds the birds, and the next household speaks" {
@@ -79,7 +79,7 @@ test "a player who is always needed and always refuses strands the crumb" {
   }
 
   expect reply.contains("The birds have eaten the whole reward, and nobody wins.")
-  expect (session.game.crossed, session.game.pecked) == (0, 60)
+  expect (session.game().crossed, session.game().pecked) == (0, 60)
 }
 
 // Starts a game and types these lines, so that the next reply has nothing older in it.
@@ -98,11 +98,11 @@ fn session_at_the_last_morsel() -> Session {
 
 test "a quarrel goes on until the birds have eaten the last morsel, and ends then" {
   var session = session_at_the_last_morsel()
-  expect session.game.reward == 1 and not session.is_finished()
+  expect session.game().reward == 1 and not session.is_finished()
   reply = session.reply_to("no")
   expect reply.starts_with("You refuse. A wren darts in: 1 morsel gone, 0 left.\n\nTHE LOG")
   expect reply.ends_with("The birds have eaten the whole reward, and nobody wins.")
-  expect session.is_finished() and session.game.pecked == 60
+  expect session.is_finished() and session.game().pecked == 60
 }
 
 test "a deal over the last morsel still moves the crumb" {
@@ -110,7 +110,7 @@ test "a deal over the last morsel still moves the crumb" {
   reply = session.reply_to("yes")
   expect reply.starts_with("Agreed! The crumb crosses Puddle Flats. You earn 0 morsels.")
   expect reply.contains("2 of 9: Molehill Rise") and not session.is_finished()
-  expect session.game.log[14].offer.shares == [0, 0, 1, 0, 0, 0]
+  expect session.game().log[14].offer.shares == [0, 0, 1, 0, 0, 0]
 }
 
 test "a speaker pays an ask that leaves it its fallback's share, less its give" {
@@ -182,14 +182,14 @@ fn session_offered_everything() -> Session { seeded_session(81298, ["offer a b c
 
 test "a player who's offered all that's left isn't invited to ask, and can't" {
   var session = session_offered_everything()
-  game = copy session.game
+  game = copy session.game()
   prompt = "> Will you haul for 38? Your asking price is 38. Type yes or no."
   expect session.take_output() == prompt
   expect session.reply_to(each("ask 5", "ask 38", "ask 39", "ask 5000"))
     == "You can't ask for more now.\n{prompt}"
   expect session.reply_to("ask many")
     == "A share is a whole number of morsels, from 0 up to the reward.\n{prompt}"
-  expect session.game.log == game.log
+  expect session.game().log == game.log
   expect session.reply_to("yes")
     .starts_with("Agreed! The crumb crosses Molehill Rise. You earn 38 morsels.")
 }
@@ -272,7 +272,7 @@ test "a sore speaker with no fallback offers a place, but won't haggle" {
 
 test "a speaker who isn't sore hears an ask, though its neighbor is sore" {
   var session = seeded_session(681097, ["no"])
-  expect session.game.sore.members() == [:dewdrop]
+  expect session.game().sore.members() == [:dewdrop]
   expect session.reply_to("ask 49") == """
     Ask for more than 36, and at most 48.
     > Will you haul for 36? Your asking price is 48. Type yes, no or ask SHARE.
@@ -292,7 +292,7 @@ test "a sore household refuses 5 of 60 as scraps, and it's an ordinary refusal" 
     "Dewdrop refuses. A robin strolls up: 12 morsels gone, 48 left.",
     "Acorn offers: Acorn 33, Clover 3, Dewdrop 8, Ember 4 (pulling 17).",
   ]
-  expect session.game.sore.members() == [:dewdrop]
+  expect session.game().sore.members() == [:dewdrop]
   expect session.reply_to("quit").contains(
     "  You offer: You 48, Clover 7, Dewdrop 5\n    -> refused by Dewdrop; birds took 12\n"
   )
@@ -345,7 +345,7 @@ test "a household that isn't sore may haul for under a tenth" {
 
 test "a sore household may haul for under a tenth on a computer's offer, even after an ask" {
   var session = seeded_session(98, ["no"])
-  expect session.game.sore.members() == [:dewdrop] and session.game.reward == 48
+  expect session.game().sore.members() == [:dewdrop] and session.game().reward == 48
   expect session.reply_to("ask 7").lines()[..3] == [
     "Ember sighs, and finds you 7.",
     "Ember offers: Ember 35, You 7, Clover 3, Dewdrop 3 (wading 9).",
@@ -362,7 +362,7 @@ test "a sore household takes its asking price or more, even if that's under a te
     (21, "offer b c d e 1", "Agreed!"),
   )
   var session = seeded_session(u64(seed), ["no"])
-  expect session.game.sore.members() == [:ember] and session.game.reward == 48
+  expect session.game().sore.members() == [:ember] and session.game().reward == 48
   expect session.reply_to(line).lines()[1].starts_with(answer)
 }
 
@@ -407,14 +407,14 @@ test "an offer that's dropped for a bid is logged, and the first bird is still a
 test "otherwise the crew goes without the player" {
   var session = sample_session(:clover)
   expect session.reply_to(each("bid 18", "no")).contains("crosses Puddle Flats. You walk behind.")
-  expect session.game.log[0].offer.shares == [0, 0, 9, 33, 9, 9]
-  expect session.game.sore.size() == 0
+  expect session.game().log[0].offer.shares == [0, 0, 9, 33, 9, 9]
+  expect session.game().sore.size() == 0
 }
 
 test "a bid above the reward is a typing mistake, and doesn't use up the one bid" {
   var session = Session.new(Game.new(7))
   for line in ["offer b c", "yes", "yes"] { _ = session.reply_to(line) }
-  expect session.game.reward == 80
+  expect session.game().reward == 80
   expect session.reply_to(each("bid 81", "bid 500")) == """
     A share is a whole number of morsels, from 0 up to the reward.
     > You're left out. Type bid SHARE to undercut the crew, or no to stand aside.
@@ -426,7 +426,7 @@ test "a bid can be as high as what the birds have left, and no higher" {
   var game = sample_game(:bramble)
   _ = game.put(offer_of([(:bramble, 60), (:you, 0), (:ember, 0)]), false)
   var session = Session.new(game)
-  expect session.take_output().contains("> You're left out.") and session.game.reward == 48
+  expect session.take_output().contains("> You're left out.") and session.game().reward == 48
   expect session.reply_to("bid 49").starts_with("A share is a whole number of morsels")
   expect session.reply_to("bid 48").starts_with("Clover would gain nothing by that")
 }
@@ -444,7 +444,7 @@ test "a player who's left out is asked for a bid just when some bid would be tak
   while not game.is_over() {
     planned = plans.computer_offer(game)
     if not planned.crew.has(:you) {
-      is_asked = Session.new(game).game.log.size == game.log.size
+      is_asked = Session.new(game).game().log.size == game.log.size
       could_win_a_place = any bid in 0..=game.reward {
         plans.offer_after_bid(game, planned, bid) is not none
       }
@@ -459,15 +459,15 @@ test "a player who's left out is asked for a bid just when some bid would be tak
 test "a player who's in the crew can't bid" {
   var session = Session.new(all_hands_game(:clover))
   expect session.reply_to("bid 3").contains("You can only bid when you're left out of a crew.")
-  expect session.game.log.is_empty()
+  expect session.game().log.is_empty()
 }
 
 test "looking at a page changes nothing" {
   var session = sample_session(each(village.Household.all))
   prompt = session.take_output()
-  log = copy session.game.log
+  log = copy session.game().log
   reply = session.reply_to(each(Page.all).name)
-  expect reply.ends_with("\n{prompt}") and session.game.log == log
+  expect reply.ends_with("\n{prompt}") and session.game().log == log
 }
 
 test "the help explains asking and soreness, and keeps the percentages to itself" {
@@ -586,9 +586,9 @@ fn audit(game: Game) {
 // question on the screen, and not by the session's own record of it.
 fn Session.type_and_check(edit self, line: Str) {
   question = @take_output()
-  logged = @game.log.size
+  logged = @game().log.size
   reply = @reply_to(line)
-  for at, entry in @game.log[logged..].filter(entry => entry.outcome is not :withdrawn(_)) {
+  for at, entry in @game().log[logged..].filter(entry => entry.outcome is not :withdrawn(_)) {
     if not entry.offer.crew.has(:you) { continue }
     expect at == 0
     typed = commands.parse(line) catch _ { panic("a typing mistake settled an offer") }
@@ -630,7 +630,7 @@ test "whatever the player types, the log keeps the rules" (seed: u64, moves: Lis
   var rng = random.new(seed)
   while not session.is_finished() { session.type_and_check(session.any_move(edit rng).line()) }
 
-  audit(session.game)
+  audit(session.game())
 }
 
 // Picks a move that the rules allow, so that a test can play a game to its end. It often haggles or
@@ -638,7 +638,7 @@ test "whatever the player types, the log keeps the rules" (seed: u64, moves: Lis
 fn Session.any_move(self, edit rng: random.Rng) -> Move {
   match @turn {
     :your_offer => {
-      offer = rng.choice(plans.choices(@game, power.asking_prices(@game.terms())))
+      offer = rng.choice(plans.choices(@game(), power.asking_prices(@game().terms())))
         else panic("there's a crew")
       most_extra = if offer.share(:you) >= offer.crew.size() { 1 } else { 0 }
       var hires = List<(Household, SmallShare?)>()
@@ -650,14 +650,14 @@ fn Session.any_move(self, edit rng: random.Rng) -> Move {
     }
     :your_answer(offer) => match rng.below(4) {
       0 => :no
-      1 if offer.share(:you) < @game.reward and not @game.is_speaker_sore() =>
-        :ask(u8(min(offer.share(:you) + rng.between(1, 20), @game.reward)))
+      1 if offer.share(:you) < @game().reward and not @game().is_speaker_sore() =>
+        :ask(u8(min(offer.share(:you) + rng.between(1, 20), @game().reward)))
       else => :yes
     }
     :your_bid(_) => if rng.below(3) == 0 {
       :no
     } else {
-      :bid(rng.between(0, min(@game.reward, 20)))
+      :bid(rng.between(0, min(@game().reward, 20)))
     }
     :finished => panic("the game is over")
   }
@@ -665,7 +665,7 @@ fn Session.any_move(self, edit rng: random.Rng) -> Move {
 
 // Lists lines that are wrong at this point in the game.
 fn Session.mistakes(self) -> List<Text> {
-  too_much = @game.reward + 1
+  too_much = @game().reward + 1
   always: List<Text> = [
     "",
     "yse",
@@ -724,8 +724,8 @@ fn check_invitations(game: Game, seed: u64) {
 
     // If any ask is heard, then so is one for all that's left.
     var greedy = copy session
-    greedy.hear("ask {session.game.reward}")
-    expect is_invited == (greedy.game.log.size > session.game.log.size)
+    greedy.hear("ask {session.game().reward}")
+    expect is_invited == (greedy.game().log.size > session.game().log.size)
     expect session.reply_to("ask 0")
       .starts_with(if is_invited { "Ask for more than" } else { "You can't ask for more now." })
 
@@ -752,7 +752,7 @@ fn row_in(table: Str, household: Household) -> List<Int> {
 test "all through a game, the table, the prompt and the crews show the model's prices" (seed: u64) {
   var session = Session.new(Game.new(seed)), rng = random.new(seed), screen = session.take_output()
   while not session.is_finished() {
-    game = copy session.game
+    game = copy session.game()
     counts = model_counts(game.village, game.stretch().needs)
     prices = model_prices(game.village, game.stretch().needs, game.reward)
     table = session.reply_to("prices")
@@ -817,7 +817,7 @@ fn numbers_in(page: Str) -> List<List<Int>> {
 test "all through a game, the pages agree with it, and account for all 800 morsels" (seed: u64) {
   var session = Session.new(Game.new(seed)), rng = random.new(seed)
   while not session.is_finished() {
-    game = copy session.game
+    game = copy session.game()
     expect numbers_in(session.page(:village))
       == game.village.strengths.map(strengths => strengths.map(strength => Int(strength)))
 
