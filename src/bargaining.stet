@@ -87,8 +87,10 @@ pub fn Bargaining.advance(edit self) -> Turn {
   @finish()
 }
 
+// Puts the offer to its crew, and tells what came of it. A player who's left out never agrees.
 fn Bargaining.settle(edit self, offer: Offer, you_agree: Bool) {
   proved require not @game.is_over() and offers.is_sound(offer, @game.terms())
+  proved require offer.crew.has(:you) or not you_agree
   claim @game.log.size == old @game.log.size + 1 and (old @game.log).is_prefix_of(@game.log)
   claim records(@game.log[old @game.log.size], old @game.speaker, offer, you_agree)
   claim @game.road == old @game.road
@@ -120,7 +122,7 @@ fn Bargaining.put_instead(
 
   @game.withdraw(waiting, counteroffer)
   @say(view.proposal(replacement, @game.terms()))
-  @settle(replacement, you_agree: true)
+  @settle(replacement, you_agree: replacement.crew.has(:you))
 }
 
 // The player's moves, each of which returns the next question
