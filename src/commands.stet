@@ -10,14 +10,20 @@ pub type Page = help | prices | crews | village | road | log
 pub type Command =
   | offer(List<Hire>)
   | bid(Morsels)
-  | ask(Morsels?)  // This is none for a number that's larger than the whole crumb.
+  | ask(Morsels)
   | yes
   | no
   | show(Page)
   | quit
   | nothing
 
-pub type Typo = unknown_command | unknown_household | named_twice | stray_share | bad_share
+pub type Typo =
+  | unknown_command
+  | unknown_household
+  | named_twice
+  | stray_share
+  | bad_share
+  | huge_ask  // It's a whole number, but larger than the whole crumb.
 
 // The start of a name will do, since no two begin with the same letter.
 fn parse_household(word: Str) -> Household {
@@ -32,10 +38,12 @@ fn parse_share(word: Str) -> Morsels {
 }
 
 // An ask that's too large is a different mistake from one that's malformed, however large it is.
-fn parse_ask(word: Str) -> Morsels? {
-  digits = word.trim_prefix("+")
-  if digits.is_empty() or not digits.bytes.all(byte => byte.is_digit()) { return parse_share(word) }
-  Morsels.of(try digits.to_int())
+fn parse_ask(word: Str) -> Morsels {
+  parse_share(word) catch typo {
+    digits = word.trim_prefix("+")
+    is_whole_number = not digits.is_empty() and digits.bytes.all(byte => byte.is_digit())
+    fail if is_whole_number { Typo.huge_ask } else { typo }
+  }
 }
 
 pub spec fn names_each_once(hires: [Hire]) -> Bool {

@@ -5,7 +5,7 @@ expect parse(each("no", "n", "No")) == :no
 expect parse("bid 12") == :bid(12)
 expect parse("bid") fails :bad_share
 expect parse(each("ask 24", "ASK +24", "ask 024")) == :ask(24)
-expect parse(each("ask 1001", "ask 99999999999999999999")) == :ask(none)
+expect parse(each("ask 1001", "ask 99999999999999999999")) fails :huge_ask
 expect parse(each("ask", "ask many", "ask -1", "ask +", "ask 1.5", "ask 1 2")) fails :bad_share
 expect parse("") == :nothing
 expect parse("road") == :show(:road)

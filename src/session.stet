@@ -42,9 +42,12 @@ pub fn Session.take_output(edit self) -> Text {
 
 fn Session.say(edit self, text: Str) { @bargaining.say(text) }
 
-// A sore speaker won't haggle, and there's nothing above all that's left of the reward.
-fn Session.may_ask(self, shown: Offer) -> Bool {
-  not @game().is_speaker_sore() and shown.share(:you) < @game().reward
+// Returns the waiting offer, if the player may ask for more than it gives. A sore speaker won't
+// haggle, and there's nothing above all that's left of the reward.
+fn Session.negotiable_offer(self) -> Offer? {
+  :your_answer(shown) = @turn else return none
+  if @game().is_speaker_sore() or shown.share(:you) >= @game().reward { return none }
+  shown
 }
 
 fn Session.prompt(self) -> Text? {
@@ -54,7 +57,8 @@ fn Session.prompt(self) -> Text? {
 
   match @turn {
     :your_offer => view.offer_prompt(@game().reward)
-    :your_answer(offer) => view.answer_prompt(offer, @game().terms(), @may_ask(offer))
+    :your_answer(offer) =>
+      view.answer_prompt(offer, @game().terms(), may_ask: @negotiable_offer() is not none)
     :your_bid(_) => view.bid_prompt
     :finished => none
   }
@@ -86,8 +90,7 @@ pub fn Session.finish(edit self) {
 spec fn consents(command: Command, asked: Session, offer: Offer) -> Bool {
   match (command, asked.turn) {
     (:yes, :your_answer(shown)) => offer == shown
-    (:ask(some(share)), :your_answer(shown)) =>
-      offer.share(:you) == share and offer.crew == shown.crew
+    (:ask(share), :your_answer(shown)) => offer.share(:you) == share and offer.crew == shown.crew
     (:bid(bid), :your_bid(_)) => offer.share(:you) == bid
     (:offer(hires), :your_offer) => offer == draft(hires, asked.game().terms())
     else => false
@@ -100,7 +103,7 @@ spec fn is_a_move(command: Command, asked: Session) -> Bool {
     (:offer(hires), :your_offer) => commands.names_each_once(hires)
       and offers.is_sound(draft(hires, asked.game().terms()), asked.game().terms())
     (:yes | :no, :your_answer(_)) | (:no, :your_bid(_)) => true
-    (:ask(some(share)), :your_answer(shown)) =>
+    (:ask(share), :your_answer(shown)) =>
       not asked.game().is_speaker_sore() and shown.share(:you) < share <= asked.game().reward
     (:bid(bid), :your_bid(_)) => bid <= asked.game().reward
     else => false
@@ -111,7 +114,7 @@ spec fn is_a_move(command: Command, asked: Session) -> Bool {
 spec fn declines(command: Command, asked: Session, offer: Offer) -> Bool {
   asked.turn == :your_answer(offer) and match command {
     :no => true
-    :ask(some(share)) => is_a_move(command, asked)
+    :ask(share) => is_a_move(command, asked)
       and plans.offer_after_ask(asked.game(), offer, share) is none
       and plans.fallback(asked.game()) is none
     else => false
@@ -186,7 +189,7 @@ pub fn Session.hear(edit self, line: Str) {
 
   // An ask is paid if it suits the speaker. If not, the fallback is put, or else the ask is a no.
   claim if asked.turn is :your_answer(shown)
-      and commands.parse(line) returns :ask(some(share))
+      and commands.parse(line) returns :ask(share)
       and is_a_move(:ask(share), asked) {
     if plans.offer_after_ask(asked.game(), shown, share) is some(raised) {
       is_replaced(asked, @game().log, :ask(share), raised)
@@ -212,7 +215,7 @@ pub fn Session.hear(edit self, line: Str) {
   }
 
   command: Command = commands.parse(line) catch typo {
-    @say(view.typo(typo))
+    @say(view.typo(typo, @negotiable_offer()))
     return
   }
 
@@ -222,18 +225,11 @@ pub fn Session.hear(edit self, line: Str) {
     (:offer(hires), :your_offer) => @hear_offer(hires)
     (:yes | :no, :your_answer(offer)) =>
       @turn = @bargaining.answer(offer, you_agree: command == :yes)
-    (:bid(bid), :your_bid(_)) if bid > @game().reward => @say(view.typo(:bad_share))
+    (:bid(bid), :your_bid(_)) if bid > @game().reward => @say(view.bad_share)
     (:bid(bid), :your_bid(planned)) => @turn = @bargaining.undercut(planned, bid)
     (:no, :your_bid(planned)) => @turn = @bargaining.stand_aside(planned)
-    (:ask(wanted), :your_answer(shown)) if @may_ask(shown) => {
-      if wanted is some(share) and shown.share(:you) < share <= @game().reward {
-        @turn = @bargaining.haggle(shown, share)
-      } else {
-        @say(view.ask_out_of_range(shown, @game().reward))
-      }
-    }
     (:nothing, _) => {}
-    (:ask(_), _) => @say(view.ask_out_of_turn)
+    (:ask(share), _) => @hear_ask(share)
     (:bid(_), _) => @say(view.bid_out_of_turn)
     (:offer(_), _) => @say(view.offer_out_of_turn(@game().speaker))
     (:yes | :no, _) => @say(view.answer_out_of_turn)
@@ -249,5 +245,14 @@ fn Session.hear_offer(edit self, hires: [Hire]) {
     @say(view.flaw(flaw, offer, terms))
   } else {
     @turn = @bargaining.propose(offer)
+  }
+}
+
+fn Session.hear_ask(edit self, share: Morsels) {
+  negotiable = @negotiable_offer()
+  if negotiable is some(shown) and shown.share(:you) < share <= @game().reward {
+    @turn = @bargaining.haggle(shown, share)
+  } else {
+    @say(view.bad_ask(negotiable))
   }
 }

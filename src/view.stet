@@ -162,12 +162,24 @@ pub const bid_prompt =
 
 // The player's mistakes
 
-pub table typo(mistake: Typo) -> Str {
-  :unknown_command   => "I don't know that command. Type help for the list."
-  :unknown_household => "The households are Acorn, Bramble, Clover, Dewdrop and Ember, and you are me."
-  :named_twice       => "Name each household only once."
-  :stray_share       => "Put each share after its household's name, as in: offer acorn 12 clover 9"
-  :bad_share         => "A share is a whole number of morsels, from 0 up to the reward."
+pub const bad_share = "A share is a whole number of morsels, from 0 up to the reward."
+
+// `negotiable` is the offer on which the player may ask for more, if there's one.
+pub fn bad_ask(negotiable: Offer?) -> Text {
+  shown = negotiable else return "You can't ask for more now."
+  "Ask for more than {shown.share(:you)}, and at most {shown.shares.sum()}."
+}
+
+pub fn typo(mistake: Typo, negotiable: Offer?) -> Text {
+  match mistake {
+    :unknown_command => "I don't know that command. Type help for the list."
+    :unknown_household =>
+      "The households are Acorn, Bramble, Clover, Dewdrop and Ember, and you are me."
+    :named_twice => "Name each household only once."
+    :stray_share => "Put each share after its household's name, as in: offer acorn 12 clover 9"
+    :bad_share => bad_share
+    :huge_ask => bad_ask(negotiable)
+  }
 }
 
 pub fn flaw(problem: Flaw, offer: Offer, terms: Terms) -> Text {
@@ -185,16 +197,11 @@ pub fn flaw(problem: Flaw, offer: Offer, terms: Terms) -> Text {
   }
 }
 
-pub fn ask_out_of_range(shown: Offer, reward: Morsels) -> Text {
-  "Ask for more than {shown.share(:you)}, and at most {reward}."
-}
-
 pub fn offer_out_of_turn(speaker: Household) -> Text {
   "It's {speaker.title}'s turn to make the offer."
 }
 
 pub const answer_out_of_turn = "Nobody has offered you anything."
-pub const ask_out_of_turn = "You can't ask for more now."
 pub const bid_out_of_turn = "You can only bid when you're left out of a crew."
 pub const crews_out_of_turn = "You can list your crews when it's your turn to make the offer."
 
