@@ -37,7 +37,7 @@ pub fn Bargaining.advance(edit self) -> Turn {
   claim terminates
   claim (old @game.log).is_prefix_of(@game.log)
   claim goes_on_without_you(@game.log, old @game.log.size)
-  claim fits(result, @game) and (result is :finished) == @game.is_over()
+  claim comes_next(result, @game)
 
   // A computer's turn begins with the offer that it worked out.
   claim if result is :your_answer(offer) | :your_bid(offer) { offer == plans.computer_offer(@game) }
@@ -118,7 +118,8 @@ fn Bargaining.put_instead(
   replacement: Offer,
 ) {
   proved require not @game.is_over() and offers.is_sound(replacement, @game.terms())
-  claim every at in (old @game.log.size)..@game.log.size { not is_refused_by_you(@game.log[at]) }
+  claim @game.log.size == old @game.log.size + 2
+  claim is_replaced(old @game, @game.log, waiting, counteroffer, replacement)
 
   @game.withdraw(waiting, counteroffer)
   @say(view.proposal(replacement, @game.terms()))
@@ -129,6 +130,8 @@ fn Bargaining.put_instead(
 
 pub fn Bargaining.propose(edit self, offer: Offer) -> Turn {
   proved require fits(:your_offer, @game) and offers.is_sound(offer, @game.terms())
+  claim is_put(old @game, @game.log, offer, you_agree: true)
+  claim comes_next(result, @game)
 
   @say(view.proposal(offer, @game.terms()))
   @settle(offer, you_agree: true)
@@ -137,6 +140,8 @@ pub fn Bargaining.propose(edit self, offer: Offer) -> Turn {
 
 pub fn Bargaining.answer(edit self, shown: Offer, you_agree: Bool) -> Turn {
   proved require fits(:your_answer(shown), @game)
+  claim is_put(old @game, @game.log, shown, you_agree)
+  claim comes_next(result, @game)
 
   @settle(shown, you_agree)
   @advance()
@@ -145,6 +150,8 @@ pub fn Bargaining.answer(edit self, shown: Offer, you_agree: Bool) -> Turn {
 // The player gets one ask, so the offer is settled whatever the speaker says to it.
 pub fn Bargaining.haggle(edit self, shown: Offer, share: Morsels) -> Turn {
   proved require fits(:your_answer(shown), @game) and share > shown.share(:you)
+  claim settles_ask(old @game, @game.log, shown, share)
+  claim comes_next(result, @game)
 
   if plans.offer_after_ask(@game, shown, share) is some(raised) {
     @say(view.ask_paid(@game.speaker, share))
@@ -164,6 +171,8 @@ pub fn Bargaining.haggle(edit self, shown: Offer, share: Morsels) -> Turn {
 // The player gets one try, or the best bid could be found by counting down.
 pub fn Bargaining.undercut(edit self, planned: Offer, bid: Morsels) -> Turn {
   proved require fits(:your_bid(planned), @game)
+  claim settles_bid(old @game, @game.log, planned, bid)
+  claim comes_next(result, @game)
 
   if plans.offer_after_bid(@game, planned, bid) is some(better) {
     @say(view.bid_taken(@game.speaker))
@@ -178,6 +187,8 @@ pub fn Bargaining.undercut(edit self, planned: Offer, bid: Morsels) -> Turn {
 
 pub fn Bargaining.stand_aside(edit self, planned: Offer) -> Turn {
   proved require fits(:your_bid(planned), @game)
+  claim is_put(old @game, @game.log, planned, you_agree: false)
+  claim comes_next(result, @game)
 
   @settle(planned, you_agree: false)
   @advance()

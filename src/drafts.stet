@@ -30,6 +30,7 @@ pub fn draft(hires: [Hire], terms: Terms) -> Offer {
 
   var offer = Offer { crew: Crew.of([:you]), shares: [0; household_count] }
   for at, hire in hires {
+    invariant offer.share(:you) == 0
     invariant every done in hires[..at] {
       done.household == :you
         or offer.share(done.household) == (done.share else asking_price(terms, done.household))
