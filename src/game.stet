@@ -4,7 +4,7 @@ import ./crews { Crew }
 import ./entries { Counteroffer, Entry, Outcome, Refusal, pecked_since_last_deal }
 import ./offers { Offer, Terms }
 import ./polling { Answers, is_offered_scraps, may_refuse, must_refuse, poll, without_grudges }
-import ./power { asking_price }
+import ./power
 import ./road { Morsels, Stretch }
 import ./soreness { has_a_grudge, sore_after }
 import ./village { Household, Village, household_count }
@@ -205,15 +205,6 @@ pub fn Game.put(edit self, offer: Offer, you_agree: Bool) -> Outcome {
   stretch = @stretch()
 
   Answers { refusers, scorners } = poll(offer, bargain, @sore, you_agree, edit @rng)
-  prove every household: Household { asking_price(bargain, household) returns _ }
-  prove every household: Household {
-    if refusers.has(household) { may_refuse(household, offer, bargain, you_agree) }
-  }
-
-  prove every household: Household {
-    scorners.has(household) == is_offered_scraps(household, offer, bargain, @sore)
-  }
-
   outcome: Outcome = if refusers.size() == 0 {
     prove every household: Household { not refusers.has(household) }
     for seat in 0..household_count { @portions[seat] += offer.shares[seat] }

@@ -42,13 +42,12 @@ pub fn poll(
   }
 
   // Apart from the scorners, soreness changes no answer and no dice.
-  spec usual =
-    without_grudges(offer, terms.speaker, asking_prices(terms), you_agree, old rng, household_count)
+  spec prices = asking_prices(terms)
+  spec usual = without_grudges(offer, terms.speaker, prices, you_agree, old rng, household_count)
   claim identical(rng, usual.1) and every household: Household {
     result.refusers.has(household) == (usual.0.has(household) or result.scorners.has(household))
   }
 
-  prices = asking_prices(terms)
   var refusers = crews.nobody, scorners = crews.nobody
   for seat, household in Household.all {
     invariant identical(
@@ -77,7 +76,7 @@ pub fn poll(
 
     // A scorner throws its dice too, so that its grudge changes nobody else's.
     share = offer.share(household)
-    price = prices[seat]
+    price = asking_price(terms, household)
     is_tempted = temper_of(household).accepts(share, price, edit rng)
     scorns = terms.speaker == :you and sore.has(household) and is_scraps(share, price, terms.reward)
     if scorns { scorners = scorners.plus(household) }

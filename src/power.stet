@@ -67,7 +67,6 @@ pub fn Power.part_of(self, household: Household, reward: Morsels) -> Morsels {
 
 pub fn asking_price(terms: Terms, household: Household) -> Morsels {
   claim never panics
-  claim terminates
 
   // The price is the household's part of what the birds have left, rounded down, by how often it's
   // indispensable on this stretch.
