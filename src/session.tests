@@ -4,27 +4,108 @@ import ./model { able_crews, model_counts, model_prices }
 import ./samples { all_hands_game, lopsided_game, offer_of, sample_game }
 import ./village { Household }
 
-fn sample_session(speaker: village.Household) -> Session {
-  var session = Session.new(sample_game(speaker))
-  _ = session.take_output()
-  session
+// A session as the player meets it. `screen` is what it printed last.
+pub type Player { session: Session, pub readonly screen: Text }
+
+// Starts the game, and types these lines.
+pub fn Player.new(game: Game, lines: [Str] = []) -> Player {
+  var session = Session.new(game)
+  screen = session.take_output()
+  var player = Player { session, screen }
+  for line in lines { _ = player.reply_to(line) }
+  player
 }
 
-fn Session.reply_to(edit self, line: Str) -> Text {
-  @hear(line)
-  @take_output()
+pub fn Player.reply_to(edit self, line: Str) -> Text {
+  @session.hear(line)
+  @screen = @session.take_output()
+  @screen
+}
+
+pub fn Player.game(self) -> read Game { @session.game() }
+pub fn Player.turn(self) -> Turn { @session.turn }
+pub fn Player.is_finished(self) -> Bool { @session.is_finished() }
+
+// Returns a page with no prompt after it.
+pub fn Player.page(self, page: Page) -> Text { @session.page(page) }
+
+// Plays to the end, by moves that the seed picks. At each question, `check` gets a copy of the
+// player to try things on, and the line that's about to be typed.
+pub fn Player.play_out(edit self, seed: u64, check: fn(take Player, Str)) {
+  var rng = random.new(seed)
+  while not @is_finished() {
+    line = @any_move(edit rng).line()
+    check(self, line)
+    _ = @reply_to(line)
+  }
+}
+
+pub type SmallShare = Int where 0 <= it <= 40
+
+pub type Move =
+  | yes
+  | no
+  | ask(u8)
+  | bid(SmallShare)
+  | offer(List<(Household, SmallShare?)>)
+  | junk(Text)
+
+pub fn Move.line(self) -> Text {
+  match self {
+    :yes => "yes"
+    :no => "no"
+    :ask(share) => "ask {share}"
+    :bid(share) => "bid {share}"
+    :offer(hires) => "offer"
+      + hires
+        .map(((household, share)) => {
+          if share is some(amount) { " {household.name} {amount}" } else { " {household.name}" }
+        })
+        .join("")
+    :junk(text) => text
+  }
+}
+
+// Picks a move that the rules allow, so that a test can play a game to its end. It often haggles or
+// refuses, to bring the birds, and sometimes overpays, to be forgiven.
+fn Player.any_move(self, edit rng: random.Rng) -> Move {
+  match @turn() {
+    :your_offer => {
+      offer = rng.choice(plans.choices(@game(), power.asking_prices(@game().terms())))
+        else panic("there's a crew")
+      most_extra = if offer.share(:you) >= offer.crew.size() { 1 } else { 0 }
+      var hires = List<(Household, SmallShare?)>()
+      for partner in offer.crew.without(:you).members() {
+        hires.push((partner, SmallShare.of(offer.share(partner) + rng.between(-2, most_extra))))
+      }
+
+      :offer(hires)
+    }
+    :your_answer(offer) => match rng.below(4) {
+      0 => :no
+      1 if offer.share(:you) < @game().reward and not @game().is_speaker_sore() =>
+        :ask(u8(min(offer.share(:you) + rng.between(1, 20), @game().reward)))
+      else => :yes
+    }
+    :your_bid(_) => if rng.below(3) == 0 {
+      :no
+    } else {
+      :bid(rng.between(0, min(@game().reward, 20)))
+    }
+    :finished => panic("the game is over")
+  }
 }
 
 test "the player keeps what the partners don't get" {
-  var session = sample_session(:you)
+  var player = Player.new(sample_game(:you))
   reply =
-    session.reply_to(each("offer bramble 9 ember 9", "o b e", "offer me 42, b 9, e", "o me b e"))
+    player.reply_to(each("offer bramble 9 ember 9", "o b e", "offer me 42, b 9, e", "o me b e"))
   expect reply.lines()[..2] == [
     "You offer: You 42, Bramble 9, Ember 9 (wading 15).",
     "Agreed! The crumb crosses Puddle Flats. You earn 42 morsels.",
   ]
-  expect session.game().log[0].offer.shares == [42, 0, 9, 0, 0, 9]
-  expect session.game().portion(:you) == 42
+  expect player.game().log[0].offer.shares == [42, 0, 9, 0, 0, 9]
+  expect player.game().portion(:you) == 42
 }
 
 test "a mistake is explained, and costs nothing" {
@@ -35,27 +116,28 @@ test "a mistake is explained, and costs nothing" {
     ("offer b 9.5 e 9.5", "A share is a whole number of morsels, from 0 up to the reward."),
     ("yes", "Nobody has offered you anything."),
   )
-  var session = sample_session(:you)
-  expect session.reply_to(line).starts_with("{explanation}\n> Your turn to divide 60.")
-  expect session.game().log.is_empty() and session.game().reward == 60
+  var player = Player.new(sample_game(:you))
+  expect player.reply_to(line).starts_with("{explanation}\n> Your turn to divide 60.")
+  expect player.game().log.is_empty() and player.game().reward == 60
 }
 
 test "a greedy offer feeds the birds, and the next household speaks" {
-  var session = sample_session(:you)
-  lines = session.reply_to("offer bramble 0 ember 0").lines().map(line => "{line}")
+  var player = Player.new(sample_game(:you))
+  lines = player.reply_to("offer bramble 0 ember 0").lines().map(line => "{line}")
   expect lines[1]
     == "Bramble and Ember refuse. A sparrow drops from the hedge: 12 morsels gone, 48 left."
   expect lines[2].starts_with("Acorn offers: ")
 }
 
 test "the player accepts an offer" {
-  var session = Session.new(all_hands_game(:clover))
-  expect session.take_output()
-    .ends_with("> Will you haul for 10? Your asking price is 10. Type yes, no or ask SHARE.")
-  expect session.reply_to("offer b e").starts_with("It's Clover's turn")
-  expect session.reply_to("yes")
+  var player = Player.new(all_hands_game(:clover))
+  expect player.screen.ends_with(
+    "> Will you haul for 10? Your asking price is 10. Type yes, no or ask SHARE."
+  )
+  expect player.reply_to("offer b e").starts_with("It's Clover's turn")
+  expect player.reply_to("yes")
     .starts_with("Agreed! The crumb crosses Puddle Flats. You earn 10 morsels.")
-  expect session.is_finished()
+  expect player.is_finished()
 }
 
 test "an offer of a place comes with the crew that the speaker would hire instead" {
@@ -67,64 +149,57 @@ test "an offer of a place comes with the crew that the speaker would hire instea
     (137, "Dewdrop 5 (wading 14).\nWithout you, Ember would hire Clover and Dewdrop.\n> Will"),
     (1523, "Clover 5 (wading 13).\nEmber can't do without you.\n> Will"),
   )
-  var session = Session.new(Game.new(u64(seed)))
-  expect session.take_output().contains(ending)
+  var player = Player.new(Game.new(u64(seed)))
+  expect player.screen.contains(ending)
 }
 
 test "a player who is always needed and always refuses strands the crumb" {
-  var session = Session.new(all_hands_game(:clover)), reply = session.take_output()
-  while not session.is_finished() {
-    reply =
-      session.reply_to(if session.turn is :your_offer { "offer a 0 b 0 c 0 d 0 e 0" } else { "no" })
+  var player = Player.new(all_hands_game(:clover))
+  while not player.is_finished() {
+    _ = player.reply_to(
+      if player.turn() is :your_offer { "offer a 0 b 0 c 0 d 0 e 0" } else { "no" }
+    )
   }
 
-  expect reply.contains("The birds have eaten the whole reward, and nobody wins.")
-  expect (session.game().crossed, session.game().pecked) == (0, 60)
-}
-
-// Starts a game and types these lines, so that the next reply has nothing older in it.
-fn seeded_session(seed: u64, lines: [Str] = []) -> Session {
-  var session = Session.new(Game.new(seed))
-  for line in lines { session.hear(line) }
-  _ = session.take_output()
-  session
+  expect player.screen.contains("The birds have eaten the whole reward, and nobody wins.")
+  expect (player.game().crossed, player.game().pecked) == (0, 60)
 }
 
 // After fourteen refusals, Bramble offers the player a place, and would keep the last morsel.
-fn session_at_the_last_morsel() -> Session {
+fn at_the_last_morsel() -> Player {
   round: List<Str> = ["offer acorn 0 dewdrop 0", "no", "no", "no", "no", "no"]
-  seeded_session(1244, round + round + round[..2])
+  Player.new(Game.new(1244), round + round + round[..2])
 }
 
 test "a quarrel goes on until the birds have eaten the last morsel, and ends then" {
-  var session = session_at_the_last_morsel()
-  expect session.game().reward == 1 and not session.is_finished()
-  reply = session.reply_to("no")
+  var player = at_the_last_morsel()
+  expect player.game().reward == 1 and not player.is_finished()
+  reply = player.reply_to("no")
   expect reply.starts_with("You refuse. A wren darts in: 1 morsel gone, 0 left.\n\nTHE LOG")
   expect reply.ends_with("The birds have eaten the whole reward, and nobody wins.")
-  expect session.is_finished() and session.game().pecked == 60
+  expect player.is_finished() and player.game().pecked == 60
 }
 
 test "a deal over the last morsel still moves the crumb" {
-  var session = session_at_the_last_morsel()
-  reply = session.reply_to("yes")
+  var player = at_the_last_morsel()
+  reply = player.reply_to("yes")
   expect reply.starts_with("Agreed! The crumb crosses Puddle Flats. You earn 0 morsels.")
-  expect reply.contains("2 of 9: Molehill Rise") and not session.is_finished()
-  expect session.game().log[14].offer.shares == [0, 0, 1, 0, 0, 0]
+  expect reply.contains("2 of 9: Molehill Rise") and not player.is_finished()
+  expect player.game().log[14].offer.shares == [0, 0, 1, 0, 0, 0]
 }
 
 test "a speaker pays an ask that leaves it its fallback's share, less its give" {
   // Dewdrop would keep 40 without you, and gives 11 of its price of 16.
-  var session = seeded_session(72)
-  expect session.reply_to("ask 24").lines()[..3] == [
+  var player = Player.new(Game.new(72))
+  expect player.reply_to("ask 24").lines()[..3] == [
     "Dewdrop sighs, and finds you 24.",
     "Dewdrop offers: Dewdrop 29, You 24, Acorn 3, Clover 4 (wading 18).",
     "Agreed! The crumb crosses Puddle Flats. You earn 24 morsels.",
   ]
-  expect session.reply_to(each("ask 5", "ask 5000"))
+  expect player.reply_to(each("ask 5", "ask 5000"))
     .starts_with("You can't ask for more now.\n> You're left out.")
-  expect session.reply_to("ask").starts_with("A share is a whole number of morsels")
-  expect session.reply_to("quit").lines()[3..7] == [
+  expect player.reply_to("ask").starts_with("A share is a whole number of morsels")
+  expect player.reply_to("quit").lines()[3..7] == [
     "  Dewdrop offers: Dewdrop 42, You 11, Acorn 3, Clover 4",
     "    -> withdrawn; you asked 24",
     "  Dewdrop offers: Dewdrop 29, You 24, Acorn 3, Clover 4",
@@ -133,13 +208,13 @@ test "a speaker pays an ask that leaves it its fallback's share, less its give" 
 }
 
 test "a morsel more, and it puts its fallback with no bid" {
-  var session = seeded_session(72)
-  expect session.reply_to("ask 25").lines()[..3] == [
+  var player = Player.new(Game.new(72))
+  expect player.reply_to("ask 25").lines()[..3] == [
     "Dewdrop won't pay that.",
     "Dewdrop offers: Dewdrop 40, Acorn 3, Bramble 8, Ember 9 (wading 18).",
     "Agreed! The crumb crosses Puddle Flats. You walk behind.",
   ]
-  expect session.reply_to("quit").lines()[3..7] == [
+  expect player.reply_to("quit").lines()[3..7] == [
     "  Dewdrop offers: Dewdrop 42, You 11, Acorn 3, Clover 4",
     "    -> withdrawn; you asked 25",
     "  Dewdrop offers: Dewdrop 40, Acorn 3, Bramble 8, Ember 9",
@@ -148,8 +223,8 @@ test "a morsel more, and it puts its fallback with no bid" {
 }
 
 test "a speaker with no fallback pays all but its own price" {
-  var session = seeded_session(1523)
-  expect session.reply_to("ask 46").lines()[..3] == [
+  var player = Player.new(Game.new(1523))
+  expect player.reply_to("ask 46").lines()[..3] == [
     "Ember sighs, and finds you 46.",
     "Ember offers: Ember 9, You 46, Clover 5 (wading 13).",
     "Agreed! The crumb crosses Puddle Flats. You earn 46 morsels.",
@@ -157,7 +232,7 @@ test "a speaker with no fallback pays all but its own price" {
 }
 
 test "an ask that it can't pay is just like a no" {
-  var asker = seeded_session(1523), refuser = seeded_session(1523)
+  var asker = Player.new(Game.new(1523)), refuser = Player.new(Game.new(1523))
   reply = asker.reply_to(each("ask 47", "ask 60"))
   expect reply.starts_with("Ember won't pay that.\nYou refuse. A sparrow drops from the hedge: 12")
   expect reply == "Ember won't pay that.\n{refuser.reply_to("no")}"
@@ -171,81 +246,79 @@ test "a mistaken ask is explained, and doesn't use up the one ask" {
     ("ask 5000", "Ask for more than 11, and at most 60."),
     ("ask many", "A share is a whole number of morsels, from 0 up to the reward."),
   )
-  var session = seeded_session(72)
-  expect session.reply_to(line)
+  var player = Player.new(Game.new(72))
+  expect player.reply_to(line)
     == "{explanation}\n> Will you haul for 11? Your asking price is 13. Type yes, no or ask SHARE."
-  expect session.reply_to("ask 12").starts_with("Dewdrop sighs, and finds you 12.")
+  expect player.reply_to("ask 12").starts_with("Dewdrop sighs, and finds you 12.")
 }
 
 // Clover then offers the player all 38 morsels that the birds have left.
-fn session_offered_everything() -> Session { seeded_session(81298, ["offer a b c", "no", "no"]) }
+fn offered_everything() -> Player { Player.new(Game.new(81298), ["offer a b c", "no", "no"]) }
 
 test "a player who's offered all that's left isn't invited to ask, and can't" {
-  var session = session_offered_everything()
-  game = copy session.game()
+  var player = offered_everything()
+  game = copy player.game()
   prompt = "> Will you haul for 38? Your asking price is 38. Type yes or no."
-  expect session.take_output() == prompt
-  expect session.reply_to(each("ask 5", "ask 38", "ask 39", "ask 5000"))
+  expect player.reply_to("") == prompt
+  expect player.reply_to(each("ask 5", "ask 38", "ask 39", "ask 5000"))
     == "You can't ask for more now.\n{prompt}"
-  expect session.reply_to("ask many")
+  expect player.reply_to("ask many")
     == "A share is a whole number of morsels, from 0 up to the reward.\n{prompt}"
-  expect session.game().log == game.log
-  expect session.reply_to("yes")
+  expect player.game().log == game.log
+  expect player.reply_to("yes")
     .starts_with("Agreed! The crumb crosses Molehill Rise. You earn 38 morsels.")
 }
 
 test "a no to all that's left still makes the speaker sore, and a smaller offer can be haggled" {
-  var session = session_offered_everything()
-  session.hear("ask 5000")
-  expect session.reply_to("no").lines()[..3] == [
-    "You can't ask for more now.",
+  var player = offered_everything()
+  expect player.reply_to("ask 5000").lines()[0] == "You can't ask for more now."
+  expect player.reply_to("no").lines()[..2] == [
     "You refuse. A pigeon blots out the sun: 8 morsels gone, 30 left.",
     "Clover is sore at you.",
   ]
-  expect session.reply_to("ask 1") == """
+  expect player.reply_to("ask 1") == """
     Ask for more than 24, and at most 30.
     > Will you haul for 24? Your asking price is 30. Type yes, no or ask SHARE.
     """
 }
 
 test "nor can a player ask for more than a reward that no bird has pecked" {
-  var session = seeded_session(140891, ["no", "yes", "offer a 12 b 12 e 12", "no", "yes"])
-  expect session.reply_to("ask 80") == """
+  var player = Player.new(Game.new(140891), ["no", "yes", "offer a 12 b 12 e 12", "no", "yes"])
+  expect player.reply_to("ask 80") == """
     You can't ask for more now.
     > Will you haul for 80? Your asking price is 80. Type yes or no.
     """
-  expect session.reply_to("yes")
+  expect player.reply_to("yes")
     .starts_with("Agreed! The crumb crosses Snail Mire. You earn 80 morsels.")
 }
 
 test "a refused speaker is sore, until it hauls for the player at more than its price" {
-  var session = seeded_session(137)
-  var reply = session.reply_to("no")
+  var player = Player.new(Game.new(137))
+  var reply = player.reply_to("no")
   expect reply.lines()[..2] == [
     "You refuse. A sparrow drops from the hedge: 12 morsels gone, 48 left.",
     "Ember is sore at you.",
   ]
   expect reply.contains("  Ember         7    17x    14    0  reckless, bends a little (sore)\n")
 
-  reply = session.reply_to("offer dewdrop 6 ember 15")
+  reply = player.reply_to("offer dewdrop 6 ember 15")
   expect reply.lines()[1..4]
     == ["Agreed! The crumb crosses Puddle Flats. You earn 27 morsels.", "Ember forgives you.", ""]
   expect not reply.contains("sore")
 }
 
 test "households forgive in seating order, even as the crumb gets home" {
-  var session = Session.new(all_hands_game(:dewdrop))
-  _ = session.take_output()
-  expect session.reply_to("no").lines()[1] == "Dewdrop is sore at you."
-  expect session.reply_to("no").lines()[1] == "Ember is sore at you."
-  expect session.reply_to("offer e 7 d 7 a 7 b c").lines()[2..6]
+  var player = Player.new(all_hands_game(:dewdrop))
+  expect player.reply_to("no").lines()[1] == "Dewdrop is sore at you."
+  expect player.reply_to("no").lines()[1] == "Ember is sore at you."
+  expect player.reply_to("offer e 7 d 7 a 7 b c").lines()[2..6]
     == ["Dewdrop forgives you.", "Ember forgives you.", "", "THE LOG"]
 }
 
 test "a sore speaker puts its fallback, without asking the player" {
   // Ember's 8 is just its price, so it stays sore.
-  var session = seeded_session(1928, ["no", "offer dewdrop 8 ember 8", "no", "no", "no"])
-  expect session.reply_to("no").lines()[..4] == [
+  var player = Player.new(Game.new(1928), ["no", "offer dewdrop 8 ember 8", "no", "no", "no"])
+  expect player.reply_to("no").lines()[..4] == [
     "Bramble refuses. A sparrow drops from the hedge: 16 morsels gone, 64 left.",
     "Ember offers: Ember 31, Acorn 11, Bramble 13, Clover 9 (pulling 16 and balance 11).",
     "Ember is sore, and won't hear a bid.",
@@ -254,30 +327,30 @@ test "a sore speaker puts its fallback, without asking the player" {
 }
 
 test "a sore speaker with no fallback offers a place, but won't haggle" {
-  var session = seeded_session(1848, ["no", "offer dewdrop 7 ember 7", "no"])
+  var player = Player.new(Game.new(1848), ["no", "offer dewdrop 7 ember 7", "no"])
   prompt = "> Will you haul for 30? Your asking price is 40. Type yes or no."
-  expect session.reply_to("yes").lines().last_items(3) == [
+  expect player.reply_to("yes").lines().last_items(3) == [
     "Ember offers: Ember 84, You 30, Clover 6 (balance 14).",
     "Ember can't do without you.",
     prompt,
   ]
-  expect session.reply_to(each("ask 31", "ask 30", "ask 5000"))
+  expect player.reply_to(each("ask 31", "ask 30", "ask 5000"))
     == "You can't ask for more now.\n{prompt}"
-  expect session.reply_to("ask x").starts_with("A share is a whole number of morsels")
+  expect player.reply_to("ask x").starts_with("A share is a whole number of morsels")
 
   // It's sore already, so that isn't said again.
-  expect session.reply_to("no").lines()[..2]
+  expect player.reply_to("no").lines()[..2]
     == ["You refuse. Two finches land like thunder: 24 morsels gone, 96 left.", ""]
 }
 
 test "a speaker who isn't sore hears an ask, though its neighbor is sore" {
-  var session = seeded_session(681097, ["no"])
-  expect session.game().sore.members() == [:dewdrop]
-  expect session.reply_to("ask 49") == """
+  var player = Player.new(Game.new(681097), ["no"])
+  expect player.game().sore.members() == [:dewdrop]
+  expect player.reply_to("ask 49") == """
     Ask for more than 36, and at most 48.
     > Will you haul for 36? Your asking price is 48. Type yes, no or ask SHARE.
     """
-  expect session.reply_to("ask 37").lines()[..3] == [
+  expect player.reply_to("ask 37").lines()[..3] == [
     "Ember sighs, and finds you 37.",
     "Ember offers: Ember 11, You 37 (wading 8).",
     "Agreed! The crumb crosses Puddle Flats. You earn 37 morsels.",
@@ -285,42 +358,42 @@ test "a speaker who isn't sore hears an ask, though its neighbor is sore" {
 }
 
 test "a sore household refuses 5 of 60 as scraps, and it's an ordinary refusal" {
-  var session = seeded_session(65, ["no", "no"])
-  expect session.reply_to("offer clover 7 dewdrop 5").lines()[..4] == [
+  var player = Player.new(Game.new(65), ["no", "no"])
+  expect player.reply_to("offer clover 7 dewdrop 5").lines()[..4] == [
     "You offer: You 48, Clover 7, Dewdrop 5 (pulling 16).",
     "Dewdrop is sore, and won't haul for scraps.",
     "Dewdrop refuses. A robin strolls up: 12 morsels gone, 48 left.",
     "Acorn offers: Acorn 33, Clover 3, Dewdrop 8, Ember 4 (pulling 17).",
   ]
-  expect session.game().sore.members() == [:dewdrop]
-  expect session.reply_to("quit").contains(
+  expect player.game().sore.members() == [:dewdrop]
+  expect player.reply_to("quit").contains(
     "  You offer: You 48, Clover 7, Dewdrop 5\n    -> refused by Dewdrop; birds took 12\n"
   )
 }
 
 test "6 of 60 isn't scraps" {
-  var session = seeded_session(65, ["no", "no"])
-  expect session.reply_to("offer clover 7 dewdrop 6").lines()[..2] == [
+  var player = Player.new(Game.new(65), ["no", "no"])
+  expect player.reply_to("offer clover 7 dewdrop 6").lines()[..2] == [
     "You offer: You 47, Clover 7, Dewdrop 6 (pulling 16).",
     "Agreed! The crumb crosses Molehill Rise. You earn 47 morsels.",
   ]
 }
 
 test "scraps go by what the birds have left, so 4 of 48 is scraps and 5 isn't" {
-  var session = seeded_session(33, ["no"])
-  expect session.reply_to("offer clover 17 ember 4").lines()[1..3] == [
+  var player = Player.new(Game.new(33), ["no"])
+  expect player.reply_to("offer clover 17 ember 4").lines()[1..3] == [
     "Ember is sore, and won't haul for scraps.",
     "Ember refuses. Two finches land like thunder: 10 morsels gone, 38 left.",
   ]
 
-  session = seeded_session(33, ["no"])
-  expect session.reply_to("offer clover 17 ember 5").lines()[1]
+  player = Player.new(Game.new(33), ["no"])
+  expect player.reply_to("offer clover 17 ember 5").lines()[1]
     == "Agreed! The crumb crosses Puddle Flats. You earn 26 morsels."
 }
 
 test "those who scorn scraps say so in seating order, and then all who refuse are named" {
-  var session = seeded_session(30, ["no", "no"])
-  expect session.reply_to("offer ember 3 dewdrop 3 bramble 5 acorn 7").lines()[..4] == [
+  var player = Player.new(Game.new(30), ["no", "no"])
+  expect player.reply_to("offer ember 3 dewdrop 3 bramble 5 acorn 7").lines()[..4] == [
     "You offer: You 20, Acorn 7, Bramble 5, Dewdrop 3, Ember 3 (wading 22).",
     "Dewdrop is sore, and won't haul for scraps.",
     "Ember is sore, and won't haul for scraps.",
@@ -330,23 +403,23 @@ test "those who scorn scraps say so in seating order, and then all who refuse ar
 
 test "a partner who's asked after a refusal of scraps answers as it would have" {
   // Ember's 7 is a gamble, which would go the other way on Dewdrop's dice.
-  var session = seeded_session(106, ["no", "no"])
-  expect session.reply_to("offer dewdrop 5 ember 7").lines()[1..3] == [
+  var player = Player.new(Game.new(106), ["no", "no"])
+  expect player.reply_to("offer dewdrop 5 ember 7").lines()[1..3] == [
     "Dewdrop is sore, and won't haul for scraps.",
     "Dewdrop refuses. A robin strolls up: 12 morsels gone, 48 left.",
   ]
 }
 
 test "a household that isn't sore may haul for under a tenth" {
-  var session = seeded_session(4, ["no", "no"])
-  expect session.reply_to("offer acorn 8 clover 4 ember 9").lines()[1..3]
+  var player = Player.new(Game.new(4), ["no", "no"])
+  expect player.reply_to("offer acorn 8 clover 4 ember 9").lines()[1..3]
     == ["Agreed! The crumb crosses Molehill Rise. You earn 27 morsels.", "Ember forgives you."]
 }
 
 test "a sore household may haul for under a tenth on a computer's offer, even after an ask" {
-  var session = seeded_session(98, ["no"])
-  expect session.game().sore.members() == [:dewdrop] and session.game().reward == 48
-  expect session.reply_to("ask 7").lines()[..3] == [
+  var player = Player.new(Game.new(98), ["no"])
+  expect player.game().sore.members() == [:dewdrop] and player.game().reward == 48
+  expect player.reply_to("ask 7").lines()[..3] == [
     "Ember sighs, and finds you 7.",
     "Ember offers: Ember 35, You 7, Clover 3, Dewdrop 3 (wading 9).",
     "Agreed! The crumb crosses Puddle Flats. You earn 7 morsels.",
@@ -361,14 +434,14 @@ test "a sore household takes its asking price or more, even if that's under a te
     (21, "offer b c d e", "Agreed!"),
     (21, "offer b c d e 1", "Agreed!"),
   )
-  var session = seeded_session(u64(seed), ["no"])
-  expect session.game().sore.members() == [:ember] and session.game().reward == 48
-  expect session.reply_to(line).lines()[1].starts_with(answer)
+  var player = Player.new(Game.new(u64(seed)), ["no"])
+  expect player.game().sore.members() == [:ember] and player.game().reward == 48
+  expect player.reply_to(line).lines()[1].starts_with(answer)
 }
 
 test "a sore household forgives for any share above its price, however small" {
-  var session = seeded_session(21, ["no"])
-  expect session.reply_to("offer clover 12 dewdrop 12 ember 1").lines()[..3] == [
+  var player = Player.new(Game.new(21), ["no"])
+  expect player.reply_to("offer clover 12 dewdrop 12 ember 1").lines()[..3] == [
     "You offer: You 23, Clover 12, Dewdrop 12, Ember 1 (wading 18).",
     "Agreed! The crumb crosses Puddle Flats. You earn 23 morsels.",
     "Ember forgives you.",
@@ -376,8 +449,8 @@ test "a sore household forgives for any share above its price, however small" {
 }
 
 test "a low enough bid wins a place in the crew" {
-  var session = sample_session(:clover)
-  expect session.reply_to("bid 17").lines()[..3] == [
+  var player = Player.new(sample_game(:clover))
+  expect player.reply_to("bid 17").lines()[..3] == [
     "Clover counts on six fingers, and thinks again.",
     "Clover offers: Clover 34, You 17, Bramble 9 (wading 15).",
     "Agreed! The crumb crosses Puddle Flats. You earn 17 morsels.",
@@ -385,8 +458,8 @@ test "a low enough bid wins a place in the crew" {
 }
 
 test "an offer that's dropped for a bid is logged, and the first bird is still a sparrow" {
-  var session = seeded_session(90)
-  expect session.reply_to("bid 2") == """
+  var player = Player.new(Game.new(90))
+  expect player.reply_to("bid 2") == """
     Dewdrop counts on six fingers, and thinks again.
     Dewdrop offers: Dewdrop 51, You 2, Clover 7 (wading 14).
     Clover refuses. A sparrow drops from the hedge: 12 morsels gone, 48 left.
@@ -395,7 +468,7 @@ test "an offer that's dropped for a bid is logged, and the first bird is still a
     """
 
   // Ember's offer is still waiting, so it isn't listed.
-  expect session.reply_to(each("log", "quit")).contains("""
+  expect player.reply_to(each("log", "quit")).contains("""
     Puddle Flats (needs wading 13)
       Dewdrop offers: Dewdrop 42, Bramble 9, Clover 7, Ember 2
         -> withdrawn; you bid 2
@@ -405,37 +478,36 @@ test "an offer that's dropped for a bid is logged, and the first bird is still a
 }
 
 test "otherwise the crew goes without the player" {
-  var session = sample_session(:clover)
-  expect session.reply_to(each("bid 18", "no")).contains("crosses Puddle Flats. You walk behind.")
-  expect session.game().log[0].offer.shares == [0, 0, 9, 33, 9, 9]
-  expect session.game().sore.size() == 0
+  var player = Player.new(sample_game(:clover))
+  expect player.reply_to(each("bid 18", "no")).contains("crosses Puddle Flats. You walk behind.")
+  expect player.game().log[0].offer.shares == [0, 0, 9, 33, 9, 9]
+  expect player.game().sore.size() == 0
 }
 
 test "a bid above the reward is a typing mistake, and doesn't use up the one bid" {
-  var session = Session.new(Game.new(7))
-  for line in ["offer b c", "yes", "yes"] { _ = session.reply_to(line) }
-  expect session.game().reward == 80
-  expect session.reply_to(each("bid 81", "bid 500")) == """
+  var player = Player.new(Game.new(7), ["offer b c", "yes", "yes"])
+  expect player.game().reward == 80
+  expect player.reply_to(each("bid 81", "bid 500")) == """
     A share is a whole number of morsels, from 0 up to the reward.
     > You're left out. Type bid SHARE to undercut the crew, or no to stand aside.
     """
-  expect session.reply_to("bid 10").contains("crosses Snail Mire. You earn 10 morsels.")
+  expect player.reply_to("bid 10").contains("crosses Snail Mire. You earn 10 morsels.")
 }
 
 test "a bid can be as high as what the birds have left, and no higher" {
   var game = sample_game(:bramble)
   _ = game.put(offer_of([(:bramble, 60), (:you, 0), (:ember, 0)]), false)
-  var session = Session.new(game)
-  expect session.take_output().contains("> You're left out.") and session.game().reward == 48
-  expect session.reply_to("bid 49").starts_with("A share is a whole number of morsels")
-  expect session.reply_to("bid 48").starts_with("Clover would gain nothing by that")
+  var player = Player.new(game)
+  expect player.screen.contains("> You're left out.") and player.game().reward == 48
+  expect player.reply_to("bid 49").starts_with("A share is a whole number of morsels")
+  expect player.reply_to("bid 48").starts_with("Clover would gain nothing by that")
 }
 
 test "a player who could only win a place by hauling for nothing is still asked to bid" {
   // Dewdrop plans to keep 52 and pay Clover 8. You and Ember, who'd get 7, could replace Clover.
-  var session = Session.new(Game.new(219))
-  expect session.take_output().contains("Dewdrop 52, Clover 8 (wading 11).\n> You're left out.")
-  expect session.reply_to("bid 0").lines()[1]
+  var player = Player.new(Game.new(219))
+  expect player.screen.contains("Dewdrop 52, Clover 8 (wading 11).\n> You're left out.")
+  expect player.reply_to("bid 0").lines()[1]
     == "Dewdrop offers: Dewdrop 53, You 0, Ember 7 (wading 11)."
 }
 
@@ -444,7 +516,7 @@ test "a player who's left out is asked for a bid just when some bid would be tak
   while not game.is_over() {
     planned = plans.computer_offer(game)
     if not planned.crew.has(:you) {
-      is_asked = Session.new(game).game().log.size == game.log.size
+      is_asked = Player.new(game).game().log.size == game.log.size
       could_win_a_place = any bid in 0..=game.reward {
         plans.offer_after_bid(game, planned, bid) is not none
       }
@@ -457,57 +529,31 @@ test "a player who's left out is asked for a bid just when some bid would be tak
 }
 
 test "a player who's in the crew can't bid" {
-  var session = Session.new(all_hands_game(:clover))
-  expect session.reply_to("bid 3").contains("You can only bid when you're left out of a crew.")
-  expect session.game().log.is_empty()
+  var player = Player.new(all_hands_game(:clover))
+  expect player.reply_to("bid 3").contains("You can only bid when you're left out of a crew.")
+  expect player.game().log.is_empty()
 }
 
 test "looking at a page changes nothing" {
-  var session = sample_session(each(village.Household.all))
-  prompt = session.take_output()
-  log = copy session.game().log
-  reply = session.reply_to(each(Page.all).name)
-  expect reply.ends_with("\n{prompt}") and session.game().log == log
+  var player = Player.new(sample_game(each(Household.all)))
+  prompt = player.reply_to("")
+  log = copy player.game().log
+  reply = player.reply_to(each(Page.all).name)
+  expect reply.ends_with("\n{prompt}") and player.game().log == log
 }
 
 test "the help explains asking and soreness, and keeps the percentages to itself" {
-  help_page = sample_session(:you).page(:help)
+  help_page = Player.new(sample_game(:you)).page(:help)
   expect help_page.contains(each("ask 24", "turns sore", "forgives you", "scraps", "a tenth"))
   expect not help_page.contains(each("%", "percent", "30", "70", "90"))
 }
 
 test "every listed crew can be typed in, agrees, and leaves the player what the list says" {
-  var session = sample_session(:you)
-  listing = session.reply_to("crews")
+  var player = Player.new(sample_game(:you))
+  listing = player.reply_to("crews")
   (keep, command) = listing.lines()[each(1..=6)].cut(':')
   expect keep == "  keep  42"
-  expect session.reply_to(command else "").contains("You earn 42 morsels.")
-}
-
-type SmallShare = Int where 0 <= it <= 40
-
-type Move =
-  | yes
-  | no
-  | ask(u8)
-  | bid(SmallShare)
-  | offer(List<(village.Household, SmallShare?)>)
-  | junk(Text)
-
-fn Move.line(self) -> Text {
-  match self {
-    :yes => "yes"
-    :no => "no"
-    :ask(share) => "ask {share}"
-    :bid(share) => "bid {share}"
-    :offer(hires) => "offer"
-      + hires
-        .map(((household, share)) => {
-          if share is some(amount) { " {household.name} {amount}" } else { " {household.name}" }
-        })
-        .join("")
-    :junk(text) => text
-  }
+  expect player.reply_to(command else "").contains("You earn 42 morsels.")
 }
 
 // Replays the log with its own arithmetic, and checks each offer in it against the spec.
@@ -584,11 +630,11 @@ fn audit(game: Game) {
 
 // Types a line, and checks the player's part in each offer that this settles. It goes by the
 // question on the screen, and not by the session's own record of it.
-fn Session.type_and_check(edit self, line: Str) {
-  question = @take_output()
-  logged = @game().log.size
-  reply = @reply_to(line)
-  for at, entry in @game().log[logged..].filter(entry => entry.outcome is not :withdrawn(_)) {
+fn type_and_check(edit player: Player, line: Str) {
+  question = player.reply_to("")
+  logged = player.game().log.size
+  reply = player.reply_to(line)
+  for at, entry in player.game().log[logged..].filter(entry => entry.outcome is not :withdrawn(_)) {
     if not entry.offer.crew.has(:you) { continue }
     expect at == 0
     typed = commands.parse(line) catch _ { panic("a typing mistake settled an offer") }
@@ -614,58 +660,26 @@ fn Session.type_and_check(edit self, line: Str) {
 }
 
 test "whatever the player types, the log keeps the rules" (seed: u64, moves: List<Move>) {
-  var session = Session.new(Game.new(seed))
-  _ = session.take_output()
+  var player = Player.new(Game.new(seed))
   for move in moves {
-    if session.is_finished() { break }
-    session.type_and_check(move.line())
+    if player.is_finished() { break }
+    type_and_check(edit player, move.line())
 
     // Random offers are seldom sound, so hire the best crew to keep the game moving.
-    if session.turn is :your_offer and move is :yes {
-      session.type_and_check(session.page(:crews).lines()[1].cut(':').1 else "")
+    if player.turn() is :your_offer and move is :yes {
+      type_and_check(edit player, player.page(:crews).lines()[1].cut(':').1 else "")
     }
   }
 
   // The moves seldom get far down the road, so play on to the end.
-  var rng = random.new(seed)
-  while not session.is_finished() { session.type_and_check(session.any_move(edit rng).line()) }
+  player.play_out(seed, (take asked, line) => type_and_check(edit asked, line))
 
-  audit(session.game())
-}
-
-// Picks a move that the rules allow, so that a test can play a game to its end. It often haggles or
-// refuses, to bring the birds, and sometimes overpays, to be forgiven.
-fn Session.any_move(self, edit rng: random.Rng) -> Move {
-  match @turn {
-    :your_offer => {
-      offer = rng.choice(plans.choices(@game(), power.asking_prices(@game().terms())))
-        else panic("there's a crew")
-      most_extra = if offer.share(:you) >= offer.crew.size() { 1 } else { 0 }
-      var hires = List<(Household, SmallShare?)>()
-      for partner in offer.crew.without(:you).members() {
-        hires.push((partner, SmallShare.of(offer.share(partner) + rng.between(-2, most_extra))))
-      }
-
-      :offer(hires)
-    }
-    :your_answer(offer) => match rng.below(4) {
-      0 => :no
-      1 if offer.share(:you) < @game().reward and not @game().is_speaker_sore() =>
-        :ask(u8(min(offer.share(:you) + rng.between(1, 20), @game().reward)))
-      else => :yes
-    }
-    :your_bid(_) => if rng.below(3) == 0 {
-      :no
-    } else {
-      :bid(rng.between(0, min(@game().reward, 20)))
-    }
-    :finished => panic("the game is over")
-  }
+  audit(player.game())
 }
 
 // Lists lines that are wrong at this point in the game.
-fn Session.mistakes(self) -> List<Text> {
-  too_much = @game().reward + 1
+fn mistakes(player: Player) -> List<Text> {
+  too_much = player.game().reward + 1
   always: List<Text> = [
     "",
     "yse",
@@ -692,7 +706,7 @@ fn Session.mistakes(self) -> List<Text> {
     "offer me {too_much} a b c d e",
   ]
 
-  out_of_turn: List<Text> = match @turn {
+  out_of_turn: List<Text> = match player.turn() {
     :your_offer => ["yes", "no", "ask 1", "bid 0", "offer me 0 a 0 b 0 c 0 d 0 e 0"]
     :your_answer(offer) => ["ask {offer.share(:you)}", "bid 0", "offer a b c d e"]
     else => ["yes", "ask 1", "offer a b c d e"]
@@ -702,35 +716,31 @@ fn Session.mistakes(self) -> List<Text> {
 }
 
 test "mistakes and pages at every question leave a whole game as it would have been" (seed: u64) {
-  var careful = Session.new(Game.new(seed)), clumsy = Session.new(Game.new(seed))
-  var rng = random.new(seed), screen = careful.take_output()
-  _ = clumsy.take_output()
-  while not careful.is_finished() {
-    question = screen.lines().last() else panic("there's a prompt")
-    for mistake in careful.mistakes() { expect clumsy.reply_to(mistake).lines().last() == question }
+  var careful = Player.new(Game.new(seed)), clumsy = Player.new(Game.new(seed))
+  careful.play_out(seed, (take asked, line) => {
+    expect clumsy.screen == asked.screen
+    question = asked.screen.lines().last() else panic("there's a prompt")
+    for mistake in mistakes(asked) { expect clumsy.reply_to(mistake).lines().last() == question }
+    _ = clumsy.reply_to(line)
+  })
 
-    line = careful.any_move(edit rng).line()
-    screen = careful.reply_to(line)
-    expect clumsy.reply_to(line) == screen
-  }
+  expect clumsy.screen == careful.screen
 }
 
 // Plays a game to its end. The prompt and the reply to a mistaken ask may only invite an ask that
 // would be heard, and have to if there's one.
 fn check_invitations(game: Game, seed: u64) {
-  var session = Session.new(game), rng = random.new(seed)
-  while not session.is_finished() {
-    is_invited = session.take_output().ends_with("ask SHARE.")
-
-    // If any ask is heard, then so is one for all that's left.
-    var greedy = copy session
-    greedy.hear("ask {session.game().reward}")
-    expect is_invited == (greedy.game().log.size > session.game().log.size)
-    expect session.reply_to("ask 0")
+  var player = Player.new(game)
+  player.play_out(seed, (take asked, _) => {
+    is_invited = asked.screen.ends_with("ask SHARE.")
+    expect asked.reply_to("ask 0")
       .starts_with(if is_invited { "Ask for more than" } else { "You can't ask for more now." })
 
-    session.hear(session.any_move(edit rng).line())
-  }
+    // If any ask is heard, then so is one for all that's left.
+    logged = asked.game().log.size
+    _ = asked.reply_to("ask {asked.game().reward}")
+    expect is_invited == (asked.game().log.size > logged)
+  })
 }
 
 test "all through a game, an ask is invited just when one would be heard" (seed: u64) {
@@ -750,24 +760,25 @@ fn row_in(table: Str, household: Household) -> List<Int> {
 }
 
 test "all through a game, the table, the prompt and the crews show the model's prices" (seed: u64) {
-  var session = Session.new(Game.new(seed)), rng = random.new(seed), screen = session.take_output()
-  while not session.is_finished() {
-    game = copy session.game()
+  var player = Player.new(Game.new(seed))
+  player.play_out(seed, (take asked, _) => {
+    screen = copy asked.screen
+    game = copy asked.game()
     counts = model_counts(game.village, game.stretch().needs)
     prices = model_prices(game.village, game.stretch().needs, game.reward)
-    table = session.reply_to("prices")
+    table = asked.reply_to("prices")
     expect table.starts_with("Reward: {game.reward} morsel")
     for seat, household in Household.all {
       expect row_in(table, household) == [counts[seat], prices[seat], game.portions[seat]]
     }
 
-    match session.turn {
+    match asked.turn() {
       :your_answer(_) => expect screen.contains("Your asking price is {prices[0]}.")
       :your_offer => {
         // The player never has to make an offer from a table that the birds have made stale.
         expect screen.ends_with(table.replace("\n>", "\n\n>"))
 
-        listing = session.reply_to("crews")
+        listing = asked.reply_to("crews")
         listed = listing.lines().filter_map(line => line.strip_prefix("  keep"))
         expect not listed.is_empty()
         for line in listed {
@@ -780,26 +791,24 @@ test "all through a game, the table, the prompt and the crews show the model's p
       }
       else => {}
     }
-
-    screen = session.reply_to(session.any_move(edit rng).line())
-  }
+  })
 }
 
 test "after a peck, proud Acorn takes the price that's shown, and not a morsel less" {
-  var session = Session.new(all_hands_game(:ember))
-  screen = session.reply_to("no")
+  var player = Player.new(all_hands_game(:ember))
+  screen = player.reply_to("no")
   expect screen.contains("12 morsels gone, 48 left")
-  price = row_in(session.reply_to("prices"), :acorn)[1]
+  price = row_in(player.reply_to("prices"), :acorn)[1]
   expect price == 8
 
   (share, answer) = each((price, "Agreed!"), (price - 1, "Acorn refuses."))
-  expect session.reply_to("offer a {share} b c d e").lines()[1].starts_with(answer)
+  expect player.reply_to("offer a {share} b c d e").lines()[1].starts_with(answer)
 }
 
 test "after a peck, the road shows what's left of this stretch's reward" {
-  var session = sample_session(:you)
-  expect session.reply_to("offer bramble 0 ember 0").contains("12 morsels gone, 48 left.")
-  expect session.reply_to("road").lines()[..2] == [
+  var player = Player.new(sample_game(:you))
+  expect player.reply_to("offer bramble 0 ember 0").contains("12 morsels gone, 48 left.")
+  expect player.reply_to("road").lines()[..2] == [
     "  Puddle Flats      48 morsels  wading 14",
     "  The Twig Bridge  120 morsels  balance 12, from at most 3 households",
   ]
@@ -815,14 +824,14 @@ fn numbers_in(page: Str) -> List<List<Int>> {
 }
 
 test "all through a game, the pages agree with it, and account for all 800 morsels" (seed: u64) {
-  var session = Session.new(Game.new(seed)), rng = random.new(seed)
-  while not session.is_finished() {
-    game = copy session.game()
-    expect numbers_in(session.page(:village))
+  var player = Player.new(Game.new(seed))
+  player.play_out(seed, (take asked, _) => {
+    game = copy asked.game()
+    expect numbers_in(asked.page(:village))
       == game.village.strengths.map(strengths => strengths.map(strength => Int(strength)))
 
     // Each line of the road has a reward, the needs, and any limit on the crew.
-    ahead = numbers_in(session.page(:road))
+    ahead = numbers_in(asked.page(:road))
     expect ahead.size == game.road.size - game.crossed
     for at, stretch in game.road[game.crossed..] {
       expect ahead[at][0] == if at == 0 { game.reward } else { stretch.place.reward }
@@ -830,13 +839,11 @@ test "all through a game, the pages agree with it, and account for all 800 morse
       expect ahead[at][1..] == if stretch.place == :bridge { needs + [3] } else { needs }
     }
 
-    expect numbers_in(session.page(:prices))[0] == ahead[0]
+    expect numbers_in(asked.page(:prices))[0] == ahead[0]
 
     // The log ends with the portions and what the birds took. The rest is still on the road.
-    shared_out = numbers_in(session.page(:log)).last() else panic("there's a row of portions")
+    shared_out = numbers_in(asked.page(:log)).last() else panic("there's a row of portions")
     expect shared_out[..6] == game.portions and shared_out[6] == game.pecked
     expect shared_out.sum() + ahead.sum(numbers => numbers[0]) == 800
-
-    _ = session.reply_to(session.any_move(edit rng).line())
-  }
+  })
 }
