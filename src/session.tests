@@ -96,7 +96,7 @@ fn Player.any_move(self, edit rng: random.Rng) -> Move {
   }
 }
 
-test "the player keeps what the partners don't get" {
+test "the player keeps all that their offer doesn't give the partners" {
   var player = Player.new(sample_game(:you))
   reply =
     player.reply_to(each("offer bramble 9 ember 9", "o b e", "offer me 42, b 9, e", "o me b e"))
@@ -108,7 +108,7 @@ test "the player keeps what the partners don't get" {
   expect player.game().portion(:you) == 42
 }
 
-test "a mistake is explained, and costs nothing" {
+test "a mistake on the player's turn is explained, and costs nothing" {
   (line, explanation) = each(
     ("offer b 40 e 21", "Those shares add up to 61, and the reward is exactly 60."),
     ("offer me 41 b 9 e 9", "Those shares add up to 59, and the reward is exactly 60."),
@@ -129,7 +129,7 @@ test "a greedy offer feeds the birds, and the next household speaks" {
   expect lines[2].starts_with("Acorn offers: ")
 }
 
-test "the player accepts an offer" {
+test "a yes hauls for the offered share, and an offer out of turn is turned away" {
   var player = Player.new(all_hands_game(:clover))
   expect player.screen.ends_with(
     "> Will you haul for 10? Your asking price is 10. Type yes, no or ask SHARE."
@@ -207,7 +207,7 @@ test "a speaker pays an ask that leaves it its fallback's share, less its give" 
   ]
 }
 
-test "a morsel more, and it puts its fallback with no bid" {
+test "a speaker who's asked a morsel more than it would pay puts its fallback, with no bid" {
   var player = Player.new(Game.new(72))
   expect player.reply_to("ask 25").lines()[..3] == [
     "Dewdrop won't pay that.",
@@ -222,7 +222,7 @@ test "a morsel more, and it puts its fallback with no bid" {
   ]
 }
 
-test "a speaker with no fallback pays all but its own price" {
+test "a speaker with no fallback pays an ask for all but its own price" {
   var player = Player.new(Game.new(1523))
   expect player.reply_to("ask 46").lines()[..3] == [
     "Ember sighs, and finds you 46.",
@@ -231,7 +231,7 @@ test "a speaker with no fallback pays all but its own price" {
   ]
 }
 
-test "an ask that it can't pay is just like a no" {
+test "an ask that a speaker with no fallback can't pay is just like a no" {
   var asker = Player.new(Game.new(1523)), refuser = Player.new(Game.new(1523))
   reply = asker.reply_to(each("ask 47", "ask 60"))
   expect reply.starts_with("Ember won't pay that.\nYou refuse. A sparrow drops from the hedge: 12")
@@ -282,7 +282,7 @@ test "a no to all that's left still makes the speaker sore, and a smaller offer 
     """
 }
 
-test "nor can a player ask for more than a reward that no bird has pecked" {
+test "a player who's offered a whole unpecked reward can't ask for more" {
   var player = Player.new(Game.new(140891), ["no", "yes", "offer a 12 b 12 e 12", "no", "yes"])
   expect player.reply_to("ask 80") == """
     You can't ask for more now.
@@ -371,7 +371,7 @@ test "a sore household refuses 5 of 60 as scraps, and it's an ordinary refusal" 
   )
 }
 
-test "6 of 60 isn't scraps" {
+test "a sore household may haul for 6 of 60, which isn't scraps" {
   var player = Player.new(Game.new(65), ["no", "no"])
   expect player.reply_to("offer clover 7 dewdrop 6").lines()[..2] == [
     "You offer: You 47, Clover 7, Dewdrop 6 (pulling 16).",
@@ -401,7 +401,7 @@ test "those who scorn scraps say so in seating order, and then all who refuse ar
   ]
 }
 
-test "a partner who's asked after a refusal of scraps answers as it would have" {
+test "one partner's refusal of scraps doesn't change the next partner's dice" {
   // Ember's 7 is a gamble, which would go the other way on Dewdrop's dice.
   var player = Player.new(Game.new(106), ["no", "no"])
   expect player.reply_to("offer dewdrop 5 ember 7").lines()[1..3] == [
@@ -457,7 +457,7 @@ test "a low enough bid wins a place in the crew" {
   ]
 }
 
-test "an offer that's dropped for a bid is logged, and the first bird is still a sparrow" {
+test "an offer that's dropped for a bid is logged as withdrawn, and doesn't change the next bird" {
   var player = Player.new(Game.new(90))
   expect player.reply_to("bid 2") == """
     Dewdrop counts on six fingers, and thinks again.
@@ -477,7 +477,7 @@ test "an offer that's dropped for a bid is logged, and the first bird is still a
     """)
 }
 
-test "otherwise the crew goes without the player" {
+test "after too high a bid, or a no, the crew goes without the player, and nobody is sore" {
   var player = Player.new(sample_game(:clover))
   expect player.reply_to(each("bid 18", "no")).contains("crosses Puddle Flats. You walk behind.")
   expect player.game().log[0].offer.shares == [0, 0, 9, 33, 9, 9]
@@ -747,7 +747,7 @@ test "all through a game, an ask is invited just when one would be heard" (seed:
   check_invitations(Game.new(seed), seed)
 }
 
-test "that holds too where the player's price is the whole reward, whoever speaks" {
+test "where the player's price is the whole reward, an ask is invited just when one would be heard" {
   check_invitations(lopsided_game(each(Household.all)), u64(each(0..10)))
 }
 
@@ -823,7 +823,7 @@ fn numbers_in(page: Str) -> List<List<Int>> {
     .filter(numbers => not numbers.is_empty())
 }
 
-test "all through a game, the pages agree with it, and account for all 800 morsels" (seed: u64) {
+test "the pages agree with the game all through it, and account for all 800 morsels" (seed: u64) {
   var player = Player.new(Game.new(seed))
   player.play_out(seed, (take asked, _) => {
     game = copy asked.game()
