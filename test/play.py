@@ -1,10 +1,14 @@
 #!/usr/bin/env python3
 """Plays whole games with the built program through pipes, and audits the numbers that it prints."""
 import os
+import random
 import re
 import subprocess
+from collections import Counter
 
 EXTRA = 7  # An ask is for this much more than was offered.
+BID = 8  # Every bid is for this share.
+MOST_PARTNERS = 5
 
 
 def shares_in(line):
@@ -13,6 +17,104 @@ def shares_in(line):
 
 def names_in(text):
     return {name.title() for name in re.findall(r"\w+", text)} - {"And"}
+
+
+class Player:
+    """Chooses the moves, from what's on the screen."""
+
+    def __init__(self, seed):
+        self.dice = random.Random(seed)  # So a game that fails can be played again.
+        self.overpays = seed % 2 == 0  # In half of the games, so that sore partners forgive.
+        self.shares, self.best_offer = {}, None
+
+    def read(self, line):
+        """Returns the line to type, or None if this one isn't a prompt."""
+        if re.match(r"\w+ offers?: ", line):
+            self.shares = shares_in(line)
+        elif line.startswith("  keep") and self.best_offer is None:
+            self.best_offer = self.offer_from(line)
+        elif line.startswith("> Your turn"):
+            reply, self.best_offer = self.best_offer or "crews", None
+            return reply
+        elif line.startswith("> Will you haul"):
+            return self.answer(line)
+        elif line.startswith("> You're left out"):
+            return f"bid {BID}"
+        return None
+
+    def offer_from(self, listed_crew):
+        keep, offer = listed_crew.removeprefix("  keep").strip().split(":")
+        if self.overpays and int(keep) >= MOST_PARTNERS:
+            return re.sub(r"\d+", lambda price: str(int(price[0]) + 1), offer)
+        return offer
+
+    def answer(self, prompt):
+        """Picks any of the three answers, so that the games have soreness and haggling in them."""
+        choice = self.dice.choice(["yes", "no", "ask"])
+        if choice != "ask":
+            return choice
+        wanted = self.shares["You"] + EXTRA
+        may_ask = "ask SHARE" in prompt and wanted <= sum(self.shares.values())
+        return f"ask {wanted}" if may_ask else "yes"
+
+
+def play(seed):
+    """Plays one game to its end, and returns the lines that the program printed."""
+    game = subprocess.Popen(
+        [os.environ["PROGRAM"], "--seed", str(seed)],
+        stdin=subprocess.PIPE, stdout=subprocess.PIPE, text=True,
+    )
+    player, lines = Player(seed), []
+    for line in game.stdout:
+        lines.append(line.rstrip("\n"))
+        assert len(lines) < 10_000, (seed, "the game is going round in circles", lines[-5:])
+        if reply := player.read(lines[-1]):
+            print(reply, file=game.stdin, flush=True)
+
+    assert game.wait() == 0, seed
+    return lines
+
+
+# Each audit reads the lines of a finished game. The first line names the seed.
+
+
+def audit_offers(lines):
+    """An offer has to add up to the reward, match its prompt, and be agreed if it pays the prices."""
+    for previous, line in zip(lines, lines[1:]):
+        if found := re.match(r"Reward: (\d+)|.* gone, (\d+) left", line):
+            reward = int(found[1] or found[2])
+        elif re.match(r"\w+ offers?: ", line):
+            shares = shares_in(line)
+            assert sum(shares.values()) == reward, (lines[0], line, reward)
+        elif line.startswith("> Will you haul"):
+            assert line.startswith(f"> Will you haul for {shares['You']}?"), (lines[0], line)
+
+        # The player never offers less than the asking prices.
+        if re.match(r".* refuses?\. ", line) or line.endswith("won't haul for scraps."):
+            assert not previous.startswith("You offer"), (lines[0], "an asking price was refused")
+
+
+def final_portions(lines):
+    """Returns the last row of the closing table, by household, and what the birds took."""
+    names = lines[lines.index("FINAL PORTIONS") + 1].split()
+    portions = dict(zip(names, map(int, lines[-3].split()[1:])))
+    pecked = portions.pop("Birds")
+    return portions, pecked
+
+
+def audit_portions(lines):
+    """Each portion has to be the sum of that household's deals, and the birds must have the rest."""
+    earned = Counter()
+    for line in lines:
+        if re.match(r"\w+ offers?: ", line):
+            shares = shares_in(line)
+        elif line.startswith("Agreed!"):
+            earned.update(shares)
+
+    portions, pecked = final_portions(lines)
+    assert sum(portions.values()) + pecked == 800, (lines[0], portions, pecked)
+    for name, portion in portions.items():
+        assert portion == earned[name], (lines[0], name)
 
 
 def audit_log(lines):
@@ -25,7 +127,7 @@ def audit_log(lines):
         elif re.match(r"\w+ offers?: ", line):
             offer = line.split(" (")[0]
         elif line.endswith("thinks again."):
-            played.append((place, offer, "you bid 8"))
+            played.append((place, offer, f"you bid {BID}"))
         elif found := re.match(r"> Will you haul for (\d+)", line):
             asked = int(found[1]) + EXTRA
         elif re.match(r"\w+ (sighs|won't pay)", line) and " offers: " in following:
@@ -80,63 +182,18 @@ def audit_soreness(lines):
             due = [f"{name} forgives you." for name in forgiving]
 
 
-def audit_verdict(verdict, portions):
+def audit_verdict(lines):
+    """The crumb has to get home, and the winners have to be those with the largest portion."""
+    verdict = lines[-1]
+    assert verdict.startswith("The crumb is home!"), (lines[0], verdict)
+    portions, _ = final_portions(lines)
     most = max(portions.values())
     found = re.match(r"The crumb is home! (.*) wins? with (\d+) morsels", verdict)
     assert names_in(found[1]) == {name for name in portions if portions[name] == most}, verdict
     assert int(found[2]) == most, verdict
 
 
-def play(seed):
-    game = subprocess.Popen(
-        [os.environ["PROGRAM"], "--seed", str(seed)],
-        stdin=subprocess.PIPE, stdout=subprocess.PIPE, text=True,
-    )
-    lines, best_crew, earned = [], None, {}
-    for line in game.stdout:
-        lines.append(line.rstrip("\n"))
-        assert len(lines) < 10_000, (seed, "the game is going round in circles", lines[-5:])
-        reply = None
-        if found := re.match(r"Reward: (\d+)|.* gone, (\d+) left", line):
-            reward = int(found[1] or found[2])
-        elif re.match(r"\w+ offers?: ", line):
-            shares = shares_in(line)
-            assert sum(shares.values()) == reward, (seed, line, reward)
-        elif line.startswith("Agreed!"):
-            for name, share in shares.items():
-                earned[name] = earned.get(name, 0) + share
-        elif line.startswith("  keep") and best_crew is None:
-            keep, best_crew = line.removeprefix("  keep").strip().split(":")
-            if seed % 2 == 0 and int(keep) >= 5:  # Overpay, so that sore partners forgive.
-                best_crew = re.sub(r"\d+", lambda price: str(int(price[0]) + 1), best_crew)
-        elif line.startswith("> Your turn"):
-            reply, best_crew = best_crew or "crews", None
-        elif line.startswith("> Will you haul"):
-            assert line.startswith(f"> Will you haul for {shares['You']}?"), (seed, line)
-            reply = "no" if len(lines) % 4 == 0 else "yes"
-            if len(lines) % 4 == 1 and "ask SHARE" in line and shares["You"] + EXTRA <= reward:
-                reply = f"ask {shares['You'] + EXTRA}"
-        elif line.startswith("> You're left out"):
-            reply = "bid 8"
-
-        if re.match(r".* refuses?\. ", line) or line.endswith("won't haul for scraps."):
-            assert not lines[-2].startswith("You offer"), (seed, "an asking price was refused")
-        if reply:
-            print(reply, file=game.stdin, flush=True)
-
-    assert game.wait() == 0, seed
-    assert lines[-1].startswith("The crumb is home!"), (seed, lines[-1])
-    names = lines[lines.index("FINAL PORTIONS") + 1].split()
-    portions = dict(zip(names, map(int, lines[-3].split()[1:])))
-    assert sum(portions.values()) == 800, (seed, portions)
-    for name in names[:-1]:
-        assert portions[name] == earned.get(name, 0), (seed, name)
-
-    del portions["Birds"]
-    audit_verdict(lines[-1], portions)
-    audit_log(lines)
-    audit_soreness(lines)
-
-
-for seed in [*range(100), 2**64 - 1]:
-    play(seed)
+for seed in [*range(300), 2**64 - 1]:
+    printed = play(seed)
+    for audit in audit_verdict, audit_offers, audit_portions, audit_log, audit_soreness:
+        audit(printed)
