@@ -1,17 +1,41 @@
 # Shares of the Crumb
 
-A coalition game for the terminal. Six tiny households haul a crumb the size of a barn over nine
-stretches of mud, hills and one narrow bridge. Each stretch needs different strengths, and has its
-own reward. You are head of one household: get the crumb home with the largest portion.
+This is a bargaining game for the terminal, about getting a good share when others need your help.
+Six tiny households haul a crumb the size of a barn over nine stretches of mud, hills and one narrow
+bridge. Each stretch needs different strengths, and has its own reward of morsels. You are head of
+one household, and the computer plays the other five. You win by getting the crumb home with the
+largest portion.
+
+## Building and starting
+You need the Stet toolchain. Run these commands in this folder:
 
     stet build
-    tmp/main             # a new village and road
-    tmp/main --seed 7    # the same ones every time
+    tmp/main
+
+Each game has a new village and road, and prints its seed. To play the same ones again, give that
+seed, as in `tmp/main --seed 7`.
 
 ## Playing
-The households take turns to offer a crew and a division of the reward. Each asks for a share in
-proportion to how often it's indispensable ("vital"). Pay less and it may refuse, and then the birds
-peck away a fifth of the reward. This is how seed 7 begins:
+The households take turns to be the *speaker*, who offers a crew and a division of the whole reward.
+The speaker has to haul too. If all of the crew agree, the crumb moves and each gets its share. If
+any refuse, the birds peck away a fifth of the reward, rounded up. Either way, the next household
+speaks.
+
+A household is *vital* once for each crew that could cross this stretch, but not without it. Its
+*asking price* is a part of what the birds have left, in proportion to that count, rounded down. A
+computer household never refuses its price, but it may refuse less.
+
+### A first game
+Run `tmp/main --seed 7`, and type these five lines, one at each prompt:
+
+    offer bramble 12 clover 12
+    yes
+    yes
+    bid 10
+    quit
+
+After the welcome, you see the first stretch. You, Bramble and Clover have just enough wading for
+it, so your first line hires those two at their prices, and keeps the rest:
 
     Reward: 60 morsels. Needs wading 13.
                wading  vital  asks  has
@@ -28,6 +52,10 @@ peck away a fifth of the reward. This is how seed 7 begins:
     You offer: You 36, Bramble 12, Clover 12 (wading 13).
     Agreed! The crumb crosses Puddle Flats. You earn 36 morsels.
 
+The next two lines accept 4 morsels from Acorn and 6 from Bramble, and the bid wins you a place in
+Clover's crew. When you quit, the game prints its log, and shows that your portion is 56.
+
+### What you can type
 | Type | To |
 |-|-|
 | `offer bramble 12 clover 9` | hire a crew. You haul too, and keep the rest |
@@ -42,7 +70,7 @@ peck away a fifth of the reward. This is how seed 7 begins:
 
 ### Asking for more
 When you're offered a place, you're told whom the speaker would hire without you. That offer is its
-*fallback*. You get one ask. This is seed 72:
+*fallback*. You get one ask. Run `tmp/main --seed 72`, and type `ask 24`:
 
     Dewdrop offers: Dewdrop 42, You 11, Acorn 3, Clover 4 (wading 18).
     Without you, Dewdrop would hire Acorn, Bramble and Ember.
@@ -59,16 +87,35 @@ partners may still refuse.
 If it won't pay, it puts its fallback at once, and you get no bid. If it has no fallback, your ask
 counts as a no. The log lists an offer that's replaced after your ask or bid as withdrawn.
 
-If you're offered all that's left of the reward, there's no more to ask for, so it's just yes or no.
+An ask has to be above your offered share, and no more than what's left of the reward. Any other is
+a typing mistake, and you can try again. If you're offered all that's left, it's just yes or no.
+
+### Bidding for a place
+When a speaker leaves you out, you get one bid, which is the share that you'd haul for. In the first
+game above, this happens on the fourth stretch:
+
+    Clover offers: Clover 56, Bramble 16, Dewdrop 8 (wading 10).
+    > You're left out. Type bid SHARE to undercut the crew, or no to stand aside.
+    bid 10
+    Clover counts on six fingers, and thinks again.
+    Clover offers: Clover 62, You 10, Dewdrop 8 (wading 11).
+
+The speaker takes your bid if it would keep more by hiring you. Here you replace Bramble, who would
+have cost 16. Your bid is then your yes, though other partners may still refuse.
+
+If the speaker would gain nothing, or you type `no` to stand aside, its first offer goes to the
+crew. Neither is a refusal, so the birds get nothing for it. A bid above what's left of the reward
+is a typing mistake, and you can try again. You aren't asked for a bid if even 0 would fail.
 
 ### Sore households
 Refuse an offer, and its speaker turns sore, which the price table shows. A sore speaker always puts
 its fallback, and won't hear a bid. If it can't do without you, it offers you a place, but won't
-haggle. It stays sore, from stretch to stretch, until it hauls on an offer of yours for more than its
-asking price. Soreness changes no price. Standing aside and failed bids offend nobody.
+haggle. It stays sore, from stretch to stretch, until it hauls on an offer of yours for more than
+its asking price. Soreness changes no price. Standing aside and failed bids offend nobody.
 
 A sore household won't haul for *scraps* on an offer of yours: less than a tenth of what the birds
-have left of the reward. So 5 of 60 is scraps, and 6 isn't. This is seed 65, after `no` and `no`:
+have left of the reward. So 5 of 60 is scraps, and 6 isn't. Run `tmp/main --seed 65`, type `no`
+twice, and then make this offer:
 
     offer clover 7 dewdrop 5
     You offer: You 48, Clover 7, Dewdrop 5 (pulling 16).
@@ -80,97 +127,54 @@ it never refuses its asking price or more, even if that's less than a tenth. It 
 offer as usual, including a computer speaker's after your ask or bid.
 
 ## What's proved
-These hold for every seed, and whatever you type. They're about the game behind the screen: reading
-your line as a command, and printing what happens, are only tested.
+`stet prove` shows that these promises hold for every seed, and whatever you type. They're about the
+game behind the screen: reading your line as a command, and printing what happens, are only tested.
 
-**Offers**
-- An offer is put to its crew if, and only if, it keeps these rules. The crew includes the speaker
-  and meets the stretch's needs. The shares are whole morsels, go only to the crew, and add up
-  exactly to the reward. Any other offer changes nothing.
-- A deal moves the crumb one stretch, and pays each household just what it was promised. A refusal
-  moves nothing, pays nobody and gives the birds a fifth, rounded up. Either way, the turn moves on.
-- The portions, what the birds took and what's on offer add up to the rewards of the road so far.
-- The log gains one entry for each offer that's put, with its stretch, speaker, crew, shares and
-  fate, and is never rewritten. Its entries add up to each portion, and to what the birds took.
-- An offer that's replaced after your ask or bid is logged as withdrawn, just before its replacement,
-  and no other is. Withdrawing changes nothing but the log.
+1. **No morsel appears or vanishes.** An offer's shares are whole morsels, go only to its crew and
+   add up exactly to the reward. A deal pays just those shares.
+2. **The crumb only moves for a crew that's strong enough,** and only if none of that crew refuses.
+3. **A computer household never refuses its asking price** or more, even if it's sore.
+4. **You only haul for a share that you agreed to,** by a yes, an ask, a bid or an offer of your
+   own.
+5. **A mistake costs you nothing.** A move that fits the question and the rules is always played.
+   Any other line but `quit` leaves the game, its dice and the question as they were.
+6. **The game never crashes,** and always comes to a question for you or to its end, provided that
+   memory doesn't run out, and that reading and printing don't crash. Unless you leave, it ends just
+   when the crumb is home or the birds have eaten a whole reward.
 
-**Prices**
-- A household is vital once for each possible crew that can cross with it, and couldn't without it.
-  The prices divide what the birds have left in proportion to those counts, rounded down, so the
-  reward can pay all six at once.
-- A computer household never refuses an offer at or above its price. As a partner, it never hauls for
-  less than its price minus its give. The odds in between are only tested.
-- A deal only fails if a partner refuses.
-- The price that goes into the table's "asks" column is the one that the household goes by.
-
-**Your answers**
-- You haul only after a yes to that very offer, an ask or a bid of just that share, or an offer of
-  your own. One line agrees to one offer at most.
-- Your own offer has just you and the households that you named, at the shares that you gave, or else
-  at their prices. Unless you gave your own share too, you keep all the rest.
-- Your no sinks an offer, and so does an ask that a speaker with no fallback won't pay. Nothing else
-  counts as your refusal.
-- If the speaker pays your ask, the new offer is put with your yes. If it doesn't, and it has a
-  fallback, that's put at once.
-- If the speaker takes your bid, its new offer is put. If it doesn't, or you stand aside, its first
-  offer is.
-- A move that fits the question and the rules is always played.
-- Any other line but `quit` costs you nothing: the game, its dice and the question stay as they were.
-  So it's safe to bid or ask above the reward, to ask for no more than you were offered, or to ask a
-  sore speaker.
-
-**The computer households**
-- Every household has a crew on every stretch, so a computer speaker always has an offer that keeps
-  the rules.
-- A speaker never offers a partner more than that partner's price, except for a share that you asked
-  or bid. How far below the price it goes is only tested.
-- Of the crews with no partner to spare, it hires the one that leaves it most. Between equals, it
-  hires the one that has earned least so far. That's the offer that's put, unless your ask or bid
-  changes it, or the speaker is sore and has a fallback.
-- It takes your bid if, and only if, it would keep more by hiring you in a crew with no partner to
-  spare. It then hires the crew of that kind that leaves it most. Which of two equals isn't proved.
-- When its first offer leaves you out, you're only denied a bid if it's sore, or would take none, not
-  even 0.
-
-**Asking and soreness**
-- The prompt ends with `ask SHARE.` exactly when there's some share that you may ask for: you're
-  offered a place, by a speaker who isn't sore, for less than all that's left. Putting that
-  prompt on the screen is only tested.
-- A speaker has a fallback if, and only if, some crew could cross with it and without you. It's
-  chosen like any other offer, among the crews without you. It leaves the speaker at least its price.
-- A speaker pays an ask if, and only if, it would keep at least its price, and at least what any
-  fallback would leave it minus its give. The crew and the other partners' shares then stay as they
-  were, and the shares still add up exactly.
-- A household is sore exactly when you've refused an offer of its own, and it hasn't since hauled on
-  one of yours for more than its price at the time.
-- A sore speaker puts its fallback if it has one, and hears no bid and no ask. A speaker acts sore
-  exactly when it's sore itself, here and in the rules above, whoever else is.
-- A sore partner always refuses an offer of your own that gives it less than a tenth of what the
-  birds have left, and less than its price. Nobody's soreness changes when your offer is refused.
-- Apart from that, the partners answer an offer, and the dice fall, just as if nobody were sore. So a
-  computer's offer is never refused as scraps.
-
-**The end**
-- Unless you leave, the game goes on until there's been a deal on every stretch, or the birds have
-  eaten the whole of one stretch's reward, to the last morsel. It ends then.
-- What's on offer is always the stretch's whole reward, less what the birds have eaten of it. A deal
-  over one morsel moves the crumb like any other.
-
-**The game never crashes,** and the households' bargaining always comes to a question for you, or to
-the end. This assumes that memory doesn't run out, and that reading and printing don't crash.
+These finer rules are proved too:
+- **Prices** follow the counts as described above, and the reward can pay all six at once. The table
+  is given the price that each household goes by. No computer partner hauls for less than its price
+  minus its give.
+- **A refusal** pays nobody, and gives the birds their fifth. The turn moves on after every offer
+  that's put.
+- **The log** gains an entry for each offer that's put or withdrawn, is never rewritten, and adds up
+  to the portions. It only has you refusing after your no, or an ask that counts as one.
+- **Your own offer** has just you and those whom you named, at the shares that you gave, or else at
+  their prices.
+- **A computer speaker** always has a crew, and offers no partner more than its price, unless you
+  asked or bid for that. Unless it's sore, its first offer goes to the crew with no partner to spare
+  that leaves it most, and between equals to the one that has earned least. Its fallback is chosen
+  in the same way, and exists just when some crew could cross with it and without you.
+- **An ask** is paid just when the rule above says so, and the prompt invites one just when you may
+  make one.
+- **A bid** is taken just when a crew with you in it, and no partner to spare, would leave the
+  speaker more. You're only denied a bid if the speaker is sore, or would take none.
+- **Soreness** begins, ends and binds a speaker as described above, and a sore partner always
+  refuses your scraps if they are under its price. Apart from that, the partners answer, and the
+  dice fall, as if nobody were sore.
 
 ## What's only tested
-- Reading: the command line, what your line is taken to mean, and the end of the input, which is the
-  only way to leave besides `quit`.
-- The printed text. That includes the offer that you're shown, the prices in the prompt and in
-  `crews`, the layout of the tables, the log, the fallback's crew, the lines about scraps, which bird
-  is named, and which message a mistake gets.
+`stet test --scripts` tries these, but nothing proves them:
+- How the game reads its command line, your lines and the end of the input.
+- All that it prints, including the offer that you're shown, the tables, the log, and which message
+  a mistake gets.
 - Which ending is announced, and who wins.
-- Dealing the strengths, how much each stretch needs, and who speaks first.
+- How the strengths are dealt, how much each stretch needs, and who speaks first.
+- How far below the prices a computer speaker goes, and the odds that a low offer is refused.
 - That you aren't asked for a bid when none would be taken.
 
-Tests play whole games, and compare the counts and prices on the screen with a plain model, and the
-strengths, needs and rewards with the game's. test/play.py plays the built program, and checks the
-closing log, the portions and the winner against what was said in play. It also checks who is shown
-as sore, and who is said to forgive you.
+The tests play whole games against a plain model of the prices, and compare eight games with their
+transcripts in src/transcripts/. Those of each rule of play are in src/session_tests/, by subject.
+test/play.py plays the built program, and checks its log, portions, winner and soreness against what
+it said in play.
